@@ -1,0 +1,33 @@
+// The shape of a platform: junctions, and the one-way links between them.
+
+// A rate of flow, in millionths of the engineer's unit.
+pub type Rate = Int where it >= 0
+
+// Junctions are numbered from 0. Flow starts at the first, and is sold at the second.
+pub const reservoir = 0
+pub const export_line = 1
+
+// Where one item of equipment takes its flow from, and where it sends it.
+pub data Link { from: Size, to: Size }
+
+pub fn Link.other_end(self, junction: Size) -> Size {
+  if junction == @from { @to } else { @from }
+}
+
+pub type Network {
+  pub readonly links: List<Link>,
+  // For each junction, the positions of the links that enter or leave it.
+  pub readonly links_at: List<List<Size>>,
+}
+
+pub fn Network.new() -> Network { Network { links: [], links_at: [[], []] } }
+
+pub fn Network.junction_count(self) -> Size { @links_at.size }
+
+// Adds a link, along with any junctions up to its ends that the network doesn't have yet.
+pub fn Network.add(edit self, link: Link) {
+  while @links_at.size <= max(link.from, link.to) { @links_at.push([]) }
+  @links_at[link.from].push(@links.size)
+  @links_at[link.to].push(@links.size)
+  @links.push(link)
+}
