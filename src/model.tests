@@ -22,3 +22,31 @@ pub fn max_flow(pipes: [Pipe]) -> Int {
 
   narrowest
 }
+
+// Whether one more unit of capacity in this pipe alone would deliver more.
+pub fn is_bottleneck(pipes: [Pipe], at: Size) -> Bool {
+  var wider = copy pipes
+  wider[at].capacity += 1
+  max_flow(wider) > max_flow(pipes)
+}
+
+// Small capacities often tie. The sizes keep the combinations few enough to try them all.
+pub type Capacity = Int where 0 <= it <= 4
+pub type Odds = Int where 1 <= it <= 9
+pub type Modes = List<(Capacity, Odds)> where 1 <= it.size <= 3
+pub data Machine { from: Junction, to: Junction, modes: Modes }
+pub type Machines = List<Machine> where it.size <= 6
+
+pub data Combination { pipes: List<Pipe>, odds: Int }
+
+pub fn combinations(machines: [Machine]) -> List<Combination> {
+  var all: List<Combination> = [Combination { pipes: [], odds: 1 }]
+  for machine in machines {
+    all = all.flat_map(so_far => machine.modes.map(((capacity, odds)) => Combination {
+      pipes: so_far.pipes + [Pipe { from: machine.from, to: machine.to, capacity }],
+      odds: so_far.odds * odds,
+    }))
+  }
+
+  all
+}

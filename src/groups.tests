@@ -1,0 +1,26 @@
+import ./model { Machine }
+import ./samples { Sample, platform_of }
+
+test "each combination is in one group, which has its flow and its bottlenecks" (sample: Sample) {
+  machines = sample.machines()
+  groups = Groups.of(platform_of(machines)).list()
+  for combination in model.combinations(machines) {
+    pipes = combination.pipes
+    homes =
+      groups.filter(group => every at, pipe in pipes { group.block.allows(at, pipe.capacity) })
+    expect homes.size == 1
+    expect homes[0].throughput == model.max_flow(pipes)
+    expect homes[0].is_bottleneck
+      == List.filled_by(pipes.size, at => model.is_bottleneck(pipes, at))
+  }
+}
+
+test "pumps behind a shut export line are never told apart" {
+  pump = Machine { from: 0, to: 2, modes: [(1, 1), (2, 1), (3, 1)] }
+  machines = List.filled(40, pump) + [Machine { from: 2, to: 1, modes: [(0, 1)] }]
+  expect Groups.of(platform_of(machines)).count() == 1
+}
+
+test "a platform with no items has one group, which delivers nothing" {
+  expect Groups.of(Platform.new()).map(group => group.throughput) == [0]
+}

@@ -1,0 +1,37 @@
+// A platform: its network, and the capacities at which each item may be running.
+import ./network { Link, Network, Rate }
+
+// A state's chance is its share of the weights of all the item's states.
+pub type Weight = Int where it > 0
+pub data State { capacity: Rate, weight: Weight }
+pub type States = List<State> where it.size > 0
+
+pub data Item { name: Text, states: States }
+
+pub fn Item.lowest_capacity(self) -> Rate {
+  @states.map(state => state.capacity).min() else panic("an item has a state")
+}
+
+pub fn Item.highest_capacity(self) -> Rate {
+  @states.map(state => state.capacity).max() else panic("an item has a state")
+}
+
+// The item's next capacity up from this one, if it has any.
+pub fn Item.capacity_above(self, capacity: Rate) -> Rate? {
+  var next: Rate? = none
+  for state in @states {
+    if state.capacity > capacity { next = min(state.capacity, next else state.capacity) }
+  }
+
+  next
+}
+
+// Each item has the same position as its link in the network.
+pub type Platform { pub readonly network: Network, pub readonly items: List<Item> }
+
+pub fn Platform.new() -> Platform { Platform { network: Network.new(), items: [] } }
+
+pub fn Platform.add(edit self, link: Link, take item: Item) {
+  @network.add(link)
+  @items.push(item)
+}
