@@ -6,10 +6,17 @@
 // divided in the same way.
 import ./flow { Flow, NarrowestCuts, crosses, maximize }
 import ./network { Rate }
-import ./platform { Platform }
+import ./platform { Item, Platform }
 
 // The combinations in which each item is at its floor or, if it isn't fixed, anywhere above that.
 pub data Block { floor: List<Rate>, is_fixed: List<Bool> }
+
+pub fn Block.everything(items: [Item]) -> Block {
+  Block {
+    floor: items.map(item => item.lowest_capacity()),
+    is_fixed: List.filled(items.size, false),
+  }
+}
 
 pub fn Block.allows(self, item: Size, capacity: Rate) -> Bool {
   if @is_fixed[item] { capacity == @floor[item] } else { capacity >= @floor[item] }
@@ -25,12 +32,7 @@ data Pending { block: Block, flow: Flow }
 pub type Groups { platform: Platform, pending: List<Pending> }
 
 pub fn Groups.of(take platform: Platform) -> Groups {
-  everything = Block {
-    floor: platform.items.map(item => item.lowest_capacity()),
-    is_fixed: List.filled(platform.items.size, false),
-  }
-
-  first = Pending { block: everything, flow: Flow.stopped(platform.network) }
+  first = Pending { block: Block.everything(platform.items), flow: Flow.stopped(platform.network) }
   Groups { platform, pending: [first] }
 }
 

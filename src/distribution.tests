@@ -1,0 +1,39 @@
+import ./model { Combination, Machine }
+import ./samples { Sample, platform_of }
+
+fn odds_that(all: [Combination], holds: fn(Combination) -> Bool) -> Fraction {
+  Fraction.of(all.filter(holds).sum(each => each.odds), all.sum(each => each.odds))
+}
+
+test "every figure is what trying each combination gives" (sample: Sample) {
+  machines = sample.machines()
+  all = model.combinations(machines)
+  found = Distribution.of(platform_of(machines))
+
+  throughputs = Set.of(all.map(each => model.max_flow(each.pipes))).keys().sorted().reversed()
+  expect found.levels() == throughputs.map(throughput => Level {
+    throughput,
+    chance: odds_that(all, each => model.max_flow(each.pipes) == throughput),
+    chance_of_at_least: odds_that(all, each => model.max_flow(each.pipes) >= throughput),
+  })
+
+  expect found.average_throughput() == Fraction.of(
+    all.sum(each => each.odds * model.max_flow(each.pipes)),
+    all.sum(each => each.odds),
+  )
+
+  for at in 0..machines.size {
+    expect found.chance_that(outcome => outcome.is_bottleneck[at])
+      == odds_that(all, each => model.is_bottleneck(each.pipes, at))
+  }
+}
+
+test "weights that outgrow an Int stay exact" {
+  pump = Machine { from: 0, to: 1, modes: [(0, 1), (1, 9)] }
+  idle = List.filled(30, Machine { from: 2, to: 3, modes: [(0, 1), (1, 9)] })
+  levels = Distribution.of(platform_of([pump] + idle)).levels()
+  total = Integer.from_int(10).pow(31)
+  expect levels[1].chance
+    == Fraction { numerator: Integer.from_int(10).pow(30), denominator: total }
+  expect levels[1].chance_of_at_least == Fraction { numerator: total, denominator: total }
+}

@@ -1,0 +1,30 @@
+// Exact fractions. Multiplying a few dozen chances gives more digits than a float or an Int holds.
+import big { Integer }
+
+pub data Fraction { numerator: Integer, denominator: Integer }
+  where not denominator.negative and denominator.magnitude.limbs.size > 0
+
+pub fn Fraction.of(numerator: Int, denominator: Int) -> Fraction {
+  require denominator > 0
+
+  Fraction { numerator: Integer.from_int(numerator), denominator: Integer.from_int(denominator) }
+}
+
+// -1, 0 or 1, as this is less than, equal to or greater than the other.
+pub fn Fraction.compare(self, other: Fraction) -> Int { @minus(other).sign() }
+
+pub fn Fraction.sign(self) -> Int { @numerator.sign() }
+
+pub fn Fraction.minus(self, other: Fraction) -> Fraction {
+  Fraction {
+    numerator: @numerator.mul(other.denominator).sub(other.numerator.mul(@denominator)),
+    denominator: @denominator.mul(other.denominator),
+  }
+}
+
+pub fn Fraction.times(self, other: Fraction) -> Fraction {
+  Fraction {
+    numerator: @numerator.mul(other.numerator),
+    denominator: @denominator.mul(other.denominator),
+  }
+}

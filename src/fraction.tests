@@ -1,0 +1,7 @@
+test "arithmetic agrees with that on Ints" (a: i8, b: u8, c: i8, d: u8) {
+  (below_a, below_c) = (Int(b) + 1, Int(d) + 1)
+  (x, y) = (Fraction.of(a, below_a), Fraction.of(c, below_c))
+  expect x.compare(y) == (a * below_c - c * below_a).sign()
+  expect x.minus(y) == Fraction.of(a * below_c - c * below_a, below_a * below_c)
+  expect x.times(y) == Fraction.of(Int(a) * c, below_a * below_c)
+}
