@@ -2,6 +2,7 @@
 
 // A rate of flow, in millionths of the engineer's unit.
 pub type Rate = Int where it >= 0
+pub const rate_places = 6
 
 // Junctions are numbered from 0. Flow starts at the first, and is sold at the second.
 pub const reservoir = 0

@@ -35,3 +35,5 @@ pub fn Platform.add(edit self, link: Link, take item: Item) {
   @network.add(link)
   @items.push(item)
 }
+
+pub fn Platform.find_item(self, name: Str) -> Size? { @items.find_where(item => item.name == name) }

@@ -1,0 +1,160 @@
+// Reads an engineer's description of a platform. README.md gives the format.
+import decimal
+import ./network { Link, Rate, export_line, rate_places, reservoir }
+import ./platform { Item, Platform, State, States }
+
+// The most decimal places at which 100% still fits in an Int.
+const percent_places = 16
+const certain = 100 * 10.pow(percent_places)
+
+pub data Description { unit: Text = "bbl/d", platform: Platform = Platform.new() }
+
+// What's wrong with a description, and the line that it's on if it's on one.
+pub data Mistake { line_number: Int?, message: Text }
+
+// What's wrong with the line that's being read.
+data BadLine { message: Text }
+
+pub fn parse(text: Str) -> Description fails Mistake {
+  var parser = Parser {}
+  for index, line in text.trim_prefix("\u{feff}").lines() {
+    parser.read_line(line.trim()) catch bad {
+      fail Mistake { line_number: index + 1, message: bad.message }
+    }
+  }
+
+  if parser.description.platform.items.is_empty() {
+    fail Mistake { line_number: none, message: "there are no items" }
+  }
+
+  parser.description
+}
+
+type Parser {
+  description: Description = Description {},
+  has_unit: Bool = false,
+  junctions: Map<Text, Size> = Map.of_pairs([("reservoir", reservoir), ("export", export_line)]),
+}
+
+fn Parser.read_line(edit self, line: Str) {
+  if line.starts_with("#") { return }
+  keyword = line.words().first() else return
+  rest = line.trim_prefix(keyword)
+  match keyword {
+    "unit" => @read_unit(rest)
+    "item" => @read_item(rest)
+    else => fail BadLine { message: "expected unit or item, but found \"{keyword}\"" }
+  }
+}
+
+fn Parser.read_unit(edit self, text: Str) {
+  if @has_unit { fail BadLine { message: "the unit has already been given" } }
+  @description.unit = parse_name(text, "the unit")
+  @has_unit = true
+}
+
+fn Parser.read_item(edit self, text: Str) {
+  (link, item) = @parse_item(text)
+  add_item(edit @description.platform, link, item)
+}
+
+fn add_item(edit platform: Platform, link: Link, take item: Item) {
+  if platform.find_item(item.name) is not none {
+    fail BadLine { message: "there's already an item named \"{item.name}\"" }
+  }
+
+  platform.add(link, item)
+}
+
+// Reads "Pump A: separator -> export: 900 at 95%, 0 at 5%".
+fn Parser.parse_item(edit self, text: Str) -> (Link, Item) {
+  parts = text.split(':').list()
+  [name, route, states] = parts
+    else fail BadLine { message: "expected NAME: FROM -> TO: CAPACITIES" }
+  (@parse_link(route), Item { name: parse_name(name, "the item"), states: parse_states(states) })
+}
+
+fn Parser.parse_link(edit self, text: Str) -> Link {
+  ends = text.split_text("->").list()
+  [from, to] = ends
+    else fail BadLine { message: "expected FROM -> TO, but found \"{text.trim()}\"" }
+  link = Link { from: @parse_junction(from), to: @parse_junction(to) }
+  if link.from == link.to {
+    fail BadLine { message: "an item has to join two different junctions" }
+  }
+
+  link
+}
+
+// A junction gets its number when it's first mentioned.
+fn Parser.parse_junction(edit self, text: Str) -> Size {
+  next_number = @junctions.size
+  @junctions.get_or_insert(parse_name(text, "a junction"), next_number)
+}
+
+fn parse_name(text: Str, owner: Str) -> Text {
+  name = text.words().list().join(" ")
+  if name.is_empty() { fail BadLine { message: "{owner} needs a name" } }
+  if name.chars.any(char => char.is_unsafe_to_print()) {
+    fail BadLine { message: "the name of {owner} has a control character in it" }
+  }
+
+  name
+}
+
+// Reads "900 at 95%, 0 at 5%", or just "900" for an item that never changes.
+fn parse_states(text: Str) -> States {
+  if text.words().list() is [only] and not only.has(',') {
+    return [State { capacity: parse_capacity(only), weight: 1 }]
+  }
+
+  var states = List<State>(), total: i128 = 0
+  for part in text.split(',') {
+    words = part.words().list()
+    [capacity_text, "at", chance_text] = words else fail BadLine {
+      message: "expected a state such as \"12000 at 95%\", but found \"{part.trim()}\"",
+    }
+
+    (capacity, chance) = (parse_capacity(capacity_text), parse_chance(chance_text))
+    total += chance
+
+    // A state that never occurs would show up as a production level.
+    if chance > 0 { states.push(State { capacity, weight: chance }) }
+  }
+
+  if total != certain {
+    percent = decimal.text(total, percent_places).without_trailing_zeros()
+    fail BadLine { message: "the chances add up to {percent}%, and not to 100%" }
+  }
+
+  in_lowest_terms(states)
+}
+
+// Small weights keep their products short.
+fn in_lowest_terms(states: [State]) -> List<State> {
+  var divisor = 0
+  for state in states { divisor = divisor.gcd(state.weight) }
+  states.map(state => State { ..state, weight: state.weight / divisor })
+}
+
+fn parse_capacity(text: Str) -> Rate {
+  if decimal.read(text, rate_places) is some(rate) and rate >= 0 { return rate }
+  largest = decimal.text(Int.max_value(), rate_places)
+  fail BadLine {
+    message: "expected a capacity from 0 to {largest}, with up to {rate_places} decimal places, "
+      + "but found \"{text}\"",
+  }
+}
+
+fn parse_chance(text: Str) -> Int {
+  if text.strip_suffix("%") is some(number)
+      and decimal.read(number, percent_places) is some(chance)
+      and 0 <= chance <= certain {
+    return chance
+  }
+
+  fail BadLine {
+    message: "expected a chance from 0% to 100%, with up to {percent_places} decimal places, "
+      + "but found \"{text}\"",
+  }
+}

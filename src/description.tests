@@ -1,0 +1,59 @@
+fn states_of(text: Str) -> List<(Int, Int)> {
+  states = parse("item P: reservoir -> export: {text}").platform.items[0].states
+  states.map(state => (state.capacity, state.weight))
+}
+
+fn complaint(text: Str) -> Text {
+  _ = parse(text) catch mistake { return "{mistake.line_number else 0}: {mistake.message}" }
+  "accepted"
+}
+
+test "names may have spaces, and comments and blank lines are skipped" {
+  found = parse(
+    "\u{feff}# A comment\r\n\r\nunit m3/h\r\n  item\tPump  #1: reservoir->sea bed: 5\n"
+      + "item Line: sea  bed -> export: 7"
+  )
+  expect found.unit == "m3/h"
+  expect found.platform.items.map(item => item.name) == ["Pump #1", "Line"]
+  expect found.platform.network.links == [Link { from: 0, to: 2 }, Link { from: 2, to: 1 }]
+}
+
+test states_of {
+  "12.5"                 => [(12_500_000, 1)]
+  "9 at 95%, 0 at 5%"    => [(9_000_000, 19), (0, 1)]
+  "0 at 0.1%,2 at 99.9%" => [(0, 1), (2_000_000, 999)]
+  "9 at 0%, 1 at 100%"   => [(1_000_000, 1)]
+  "1 at 50%, 1 at 50%"   => [(1_000_000, 1), (1_000_000, 1)]
+  "9223372036854.775807" => [(Int.max_value(), 1)]
+  "1 at 99.9999999999999999%, 0 at 0.0000000000000001%" => [(1_000_000, certain - 1), (0, 1)]
+}
+
+test complaint {
+  "# nothing"                           => "0: there are no items"
+  "\npump P"                            => `2: expected unit or item, but found "pump"`
+  "unit a\nunit b"                      => "2: the unit has already been given"
+  "unit"                                => "1: the unit needs a name"
+  "item P: a -> b"                      => "1: expected NAME: FROM -> TO: CAPACITIES"
+  "item : a -> b: 1"                    => "1: the item needs a name"
+  "item P\u{1b}: a -> b: 1"             => "1: the name of the item has a control character in it"
+  "item P: a -> : 1"                    => "1: a junction needs a name"
+  "item P: a -> b -> c: 1"              => `1: expected FROM -> TO, but found "a -> b -> c"`
+  "item P: a -> a: 1"                   => "1: an item has to join two different junctions"
+  "item P: a->b: 1\nitem P: b->c: 1"    => `2: there's already an item named "P"`
+  "item P: a -> b:"                     => `1: expected a state such as "12000 at 95%", but found ""`
+  "item P: a -> b: 12,000"              => `1: expected a state such as "12000 at 95%", but found "12"`
+  "item P: a -> b: 1 at 0%"             => "1: the chances add up to 0%, and not to 100%"
+  "item P: a -> b: 1 at 90%, 0 at 9.9%" => "1: the chances add up to 99.9%, and not to 100%"
+}
+
+test "a number that can't be held exactly is refused, and never rounded" {
+  capacity = each("-1", "0.0000001", "9223372036854.775808", "lots")
+  expect complaint("item P: a -> b: {capacity}").starts_with("1: expected a capacity from 0 to ")
+  chance = each("-1%", "101%", "1", "0.00000000000000001%", "%")
+  expect complaint("item P: a -> b: 1 at {chance}").starts_with("1: expected a chance from 0% to ")
+}
+
+test "chances that add up to more than an Int holds are refused" {
+  states = List.filled(20, "1 at 100%").join(", ")
+  expect complaint("item P: a -> b: {states}") == "1: the chances add up to 2000%, and not to 100%"
+}
