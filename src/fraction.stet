@@ -28,3 +28,13 @@ pub fn Fraction.times(self, other: Fraction) -> Fraction {
     denominator: @denominator.mul(other.denominator),
   }
 }
+
+// Rounds to the nearest, and writes exactly this many decimal places.
+pub fn Fraction.to_fixed(self, places: Size) -> Text {
+  scaled = @numerator.mul(Integer.from_int(10).pow(places))
+  rounded = scaled.div_rounded(@denominator, :half_up) else panic("a denominator isn't 0")
+  digits = rounded.abs().decimal().pad_start(places + 1, '0')
+  point = digits.size - places
+  sign = if rounded.negative { "-" } else { "" }
+  if places == 0 { "{sign}{digits}" } else { "{sign}{digits[..point]}.{digits[point..]}" }
+}

@@ -5,3 +5,11 @@ test "arithmetic agrees with that on Ints" (a: i8, b: u8, c: i8, d: u8) {
   expect x.minus(y) == Fraction.of(a * below_c - c * below_a, below_a * below_c)
   expect x.times(y) == Fraction.of(Int(a) * c, below_a * below_c)
 }
+
+test "a fraction is rounded to the nearest, with halves going away from 0" {
+  expect Fraction.of(2, 3).to_fixed(4) == "0.6667"
+  expect Fraction.of(1, 8).to_fixed(2) == "0.13"
+  expect Fraction.of(-1, 8).to_fixed(2) == "-0.13"
+  expect Fraction.of(-1, 1000).to_fixed(2) == "0.00"
+  expect Fraction.of(1999, 2).to_fixed(0) == "1000"
+}
