@@ -26,6 +26,12 @@ const small_report = """
           3,000   1.0000%      99.0000%
               0   1.0000%     100.0000%
 
+  Bottleneck          Chance  And below full
+  Separator         72.9000%         8.1000%
+  Pump A            26.3000%        26.3000%
+  Pump B            26.3000%        26.3000%
+  (no single item)   0.8000%         0.8000%
+
   """
 
 test "the report on the small example, from a file or standard input" with scenarios {

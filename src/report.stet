@@ -3,7 +3,7 @@ import big { Integer }
 import decimal
 import unicode
 import ./description { Description }
-import ./distribution { Distribution, Level }
+import ./distribution { Distribution, Level, Outcome }
 import ./fraction { Fraction }
 import ./network { rate_places }
 import ./platform { Platform }
@@ -11,9 +11,11 @@ import ./platform { Platform }
 pub fn report(description: Description) -> Text {
   today = Distribution.of(description.platform)
   levels = today.levels()
+  full = levels[0].throughput
   sections = [
-    summary(description, today, full: levels[0].throughput),
+    summary(description, today, full),
     level_table(levels, description.unit),
+    bottleneck_table(description.platform, today, full),
   ]
 
   sections.join("\n")
@@ -51,6 +53,45 @@ fn level_table(levels: [Level], unit: Str) -> Text {
   }
 
   unicode.format_table(rows, [:right, :right, :right])
+}
+
+data Bottleneck { name: Text, chance: Fraction, chance_below_full: Fraction }
+
+fn Bottleneck.of(
+  name: Str,
+  today: Distribution,
+  full: i128,
+  holds: fn(Outcome) -> Bool,
+) -> Bottleneck {
+  Bottleneck {
+    name,
+    chance: today.chance_that(holds),
+    chance_below_full: today.chance_that(outcome => outcome.throughput < full and holds(outcome)),
+  }
+}
+
+fn bottleneck_table(platform: Platform, today: Distribution, full: i128) -> Text {
+  var bottlenecks = List<Bottleneck>()
+  for at, item in platform.items {
+    bottlenecks.push(Bottleneck.of(item.name, today, full, outcome => outcome.is_bottleneck[at]))
+  }
+
+  bottlenecks.sort_with((a, b) => a.chance.compare(b.chance) > 0)
+  bottlenecks.push(
+    Bottleneck.of("(no single item)", today, full, outcome => not outcome.is_bottleneck.has(true))
+  )
+
+  var rows: List<List<Text>> = [["Bottleneck", "Chance", "And below full"]]
+  for bottleneck in bottlenecks {
+    if bottleneck.chance.sign() == 0 { continue }
+    rows.push([
+      bottleneck.name,
+      chance_text(bottleneck.chance),
+      chance_text(bottleneck.chance_below_full),
+    ])
+  }
+
+  unicode.format_table(rows, [:left, :right, :right])
 }
 
 fn level_text(throughput: i128) -> Text {

@@ -18,3 +18,14 @@ test level_text {
   12_000_000_000 => "12,000"
   1_000_001      => "1.000001"
 }
+
+test "an item that never holds back the flow isn't listed as a bottleneck" {
+  text = report(
+    description.parse(
+      "item Pump: reservoir -> deck: 5 at 75%, 1 at 25%\nitem Line: deck -> export: 9"
+    )
+  )
+  expect text.ends_with(
+    "Bottleneck     Chance  And below full\nPump        100.0000%        25.0000%\n"
+  )
+}
