@@ -1,13 +1,17 @@
 // Reads an engineer's description of a platform. README.md gives the format.
 import decimal
 import ./network { Link, Rate, export_line, rate_places, reservoir }
-import ./platform { Item, Platform, State, States }
+import ./platform { Item, Platform, State, States, Upgrade }
 
 // The most decimal places at which 100% still fits in an Int.
 const percent_places = 16
 const certain = 100 * 10.pow(percent_places)
 
-pub data Description { unit: Text = "bbl/d", platform: Platform = Platform.new() }
+pub data Description {
+  unit: Text = "bbl/d",
+  platform: Platform = Platform.new(),
+  upgrades: List<Upgrade> = [],
+}
 
 // What's wrong with a description, and the line that it's on if it's on one.
 pub data Mistake { line_number: Int?, message: Text }
@@ -27,6 +31,15 @@ pub fn parse(text: Str) -> Description fails Mistake {
     fail Mistake { line_number: none, message: "there are no items" }
   }
 
+  for at, upgrade in parser.description.upgrades {
+    if parser.touched[at].is_empty() {
+      fail Mistake {
+        line_number: none,
+        message: "the upgrade \"{upgrade.name}\" has no add or change lines",
+      }
+    }
+  }
+
   parser.description
 }
 
@@ -34,6 +47,8 @@ type Parser {
   description: Description = Description {},
   has_unit: Bool = false,
   junctions: Map<Text, Size> = Map.of_pairs([("reservoir", reservoir), ("export", export_line)]),
+  // For each upgrade, the names of the items that it adds or changes.
+  touched: List<Set<Text>> = [],
 }
 
 fn Parser.read_line(edit self, line: Str) {
@@ -43,7 +58,12 @@ fn Parser.read_line(edit self, line: Str) {
   match keyword {
     "unit" => @read_unit(rest)
     "item" => @read_item(rest)
-    else => fail BadLine { message: "expected unit or item, but found \"{keyword}\"" }
+    "upgrade" => @read_upgrade(rest)
+    "add" => @read_add(rest)
+    "change" => @read_change(rest)
+    else => fail BadLine {
+      message: "expected unit, item, upgrade, add or change, but found \"{keyword}\"",
+    }
   }
 }
 
@@ -54,8 +74,52 @@ fn Parser.read_unit(edit self, text: Str) {
 }
 
 fn Parser.read_item(edit self, text: Str) {
+  if not @description.upgrades.is_empty() {
+    fail BadLine {
+      message: "items come before the first upgrade, and an upgrade uses add or change",
+    }
+  }
+
   (link, item) = @parse_item(text)
   add_item(edit @description.platform, link, item)
+}
+
+fn Parser.read_upgrade(edit self, text: Str) {
+  name = parse_name(text, "the upgrade")
+  if @description.upgrades.any(upgrade => upgrade.name == name) {
+    fail BadLine { message: "there's already an upgrade named \"{name}\"" }
+  }
+
+  @description.upgrades.push(Upgrade { name, platform: @description.platform })
+  @touched.push(Set())
+}
+
+fn Parser.read_add(edit self, text: Str) {
+  upgrade = @current_upgrade()
+  (link, item) = @parse_item(text)
+  @touched[upgrade].add(item.name)
+  add_item(edit @description.upgrades[upgrade].platform, link, item)
+}
+
+// Reads "Pump A: 900 at 99%, 0 at 1%".
+fn Parser.read_change(edit self, text: Str) {
+  upgrade = @current_upgrade()
+  parts = text.split(':').list()
+  [name_text, states] = parts else fail BadLine { message: "expected NAME: CAPACITIES" }
+  name = parse_name(name_text, "the item")
+  if @touched[upgrade].has(name) {
+    fail BadLine { message: "this upgrade has already given the capacities of \"{name}\"" }
+  }
+
+  edit platform = @description.upgrades[upgrade].platform
+  item = platform.find_item(name) else fail BadLine { message: "there's no item named \"{name}\"" }
+  platform.change_states(item, parse_states(states))
+  @touched[upgrade].add(name)
+}
+
+fn Parser.current_upgrade(self) -> Size {
+  Size.of(@description.upgrades.size - 1)
+    else fail BadLine { message: "add and change come after an upgrade line" }
 }
 
 fn add_item(edit platform: Platform, link: Link, take item: Item) {

@@ -30,7 +30,7 @@ test states_of {
 
 test complaint {
   "# nothing"                           => "0: there are no items"
-  "\npump P"                            => `2: expected unit or item, but found "pump"`
+  "\npump P"                            => `2: expected unit, item, upgrade, add or change, but found "pump"`
   "unit a\nunit b"                      => "2: the unit has already been given"
   "unit"                                => "1: the unit needs a name"
   "item P: a -> b"                      => "1: expected NAME: FROM -> TO: CAPACITIES"
@@ -57,3 +57,33 @@ test "chances that add up to more than an Int holds are refused" {
   states = List.filled(20, "1 at 100%").join(", ")
   expect complaint("item P: a -> b: {states}") == "1: the chances add up to 2000%, and not to 100%"
 }
+
+const one_pump = "item P: reservoir -> export: 5\n"
+
+test "each upgrade starts from the platform as it is today" {
+  found = parse(
+    "{one_pump}upgrade Both\nchange P: 7\nadd Q: reservoir -> export: 1\n"
+      + "upgrade Spare\nadd Q: reservoir -> export: 2"
+  )
+  platforms = [found.platform] + found.upgrades.map(upgrade => upgrade.platform)
+  expect found.upgrades.map(upgrade => upgrade.name) == ["Both", "Spare"]
+  expect platforms.map(one => one.items.map(item => item.highest_capacity() / 1_000_000))
+    == [[5], [7, 1], [5, 2]]
+}
+
+fn upgrade_complaint(text: Str) -> Text { complaint("{one_pump}{text}") }
+
+test upgrade_complaint {
+  "change P: 1"                         => "2: add and change come after an upgrade line"
+  "add Q: a -> b: 1"                    => "2: add and change come after an upgrade line"
+  "upgrade"                             => "2: the upgrade needs a name"
+  "upgrade U\nupgrade V\nchange P: 1"   => `0: the upgrade "U" has no add or change lines`
+  "upgrade U\nchange P: 1\nupgrade U"   => `4: there's already an upgrade named "U"`
+  "upgrade U\nchange Q: 1"              => `3: there's no item named "Q"`
+  "upgrade U\nchange P: a -> b: 1"      => "3: expected NAME: CAPACITIES"
+  "upgrade U\nadd P: a -> b: 1"         => `3: there's already an item named "P"`
+  "upgrade U\nchange P: 1\nchange P: 2" => `4: this upgrade has already given the capacities of "P"`
+}
+
+expect upgrade_complaint("upgrade U\nitem Q: a -> b: 1")
+  == "3: items come before the first upgrade, and an upgrade uses add or change"

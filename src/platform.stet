@@ -37,3 +37,10 @@ pub fn Platform.add(edit self, link: Link, take item: Item) {
 }
 
 pub fn Platform.find_item(self, name: Str) -> Size? { @items.find_where(item => item.name == name) }
+
+pub fn Platform.change_states(edit self, item: Size, take states: States) {
+  @items[item].states = states
+}
+
+// A proposal, and the platform as it would be after that proposal alone.
+pub data Upgrade { name: Text, platform: Platform }
