@@ -10,7 +10,7 @@ fn with_tool(scene: fn()) {
   })
 }
 
-// These figures were worked out by hand.
+// These figures come from trying each combination, apart from the program.
 const small_report = """
   Full production       10,000  bbl/d
   Average production  8,574.00  bbl/d
@@ -31,6 +31,11 @@ const small_report = """
   Pump A            26.3000%        26.3000%
   Pump B            26.3000%        26.3000%
   (no single item)   0.8000%         0.8000%
+
+  Rank  Upgrade              Gain (bbl/d)  New average
+     1  Spare pump                 865.80     9,439.80
+     2  Overhaul pump A            666.00     9,240.00
+     3  Bigger export pumps        604.50     9,178.50
 
   """
 

@@ -7,16 +7,22 @@ import ./distribution { Distribution, Level, Outcome }
 import ./fraction { Fraction }
 import ./network { rate_places }
 import ./platform { Platform }
+import ./upgrades { Assessment }
 
 pub fn report(description: Description) -> Text {
   today = Distribution.of(description.platform)
   levels = today.levels()
   full = levels[0].throughput
-  sections = [
+  var sections: List<Text> = [
     summary(description, today, full),
     level_table(levels, description.unit),
     bottleneck_table(description.platform, today, full),
   ]
+
+  if not description.upgrades.is_empty() {
+    ranked = upgrades.rank(description.upgrades, today.average_throughput())
+    sections.push(upgrade_table(ranked, description.unit))
+  }
 
   sections.join("\n")
 }
@@ -92,6 +98,17 @@ fn bottleneck_table(platform: Platform, today: Distribution, full: i128) -> Text
   }
 
   unicode.format_table(rows, [:left, :right, :right])
+}
+
+fn upgrade_table(ranked: [Assessment], unit: Str) -> Text {
+  var rows: List<List<Text>> = [["Rank", "Upgrade", "Gain ({unit})", "New average"]], rank = 1
+  for at, upgrade in ranked {
+    // Equal gains share a rank.
+    if at > 0 and upgrade.gain.compare(ranked[at - 1].gain) != 0 { rank = at + 1 }
+    rows.push(["{rank}", upgrade.name, average_text(upgrade.gain), average_text(upgrade.average)])
+  }
+
+  unicode.format_table(rows, [:right, :left, :right, :right])
 }
 
 fn level_text(throughput: i128) -> Text {
