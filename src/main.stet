@@ -6,6 +6,7 @@ import io
 import system
 import ./description
 import ./report
+import ./warnings
 
 // Works out the chance of each production level of a platform whose equipment can weaken or fail.
 data Options {
@@ -29,6 +30,10 @@ fn main() -> u8 {
   described = description.parse(text) catch mistake {
     place = if mistake.line_number is some(number) { "line {number}: " } else { "" }
     return report_error(1, "{place}{mistake.message}")
+  }
+
+  for warning in warnings.warnings(described) {
+    Log.line("barrels: warning: {system.unquoted_line(warning)}")
   }
 
   io.with_stdout(print => print(report.report(described))) catch e {

@@ -46,6 +46,14 @@ test "the report on the small example, from a file or standard input" with scena
   })
 }
 
+test "an item that's cut off gets a warning, and the report is still printed" with scenarios {
+  with_tool(() => {
+    ran = run_command("-", input: "item P: reservoir -> exprot: 5")
+    expect ran.stderr == "barrels: warning: nothing leads from \"P\" to the export line\n"
+    expect ran.exit_code == 0 and ran.stdout.starts_with("Full production        0  bbl/d\n")
+  })
+}
+
 test "a mistake in the description exits with 1, and prints no figures" with scenarios {
   with_tool(() => {
     expect run_command("-", input: "\nitem P: reservoir -> export: 5 at 90%") == CommandResult {
