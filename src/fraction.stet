@@ -38,3 +38,10 @@ pub fn Fraction.to_fixed(self, places: Size) -> Text {
   sign = if rounded.negative { "-" } else { "" }
   if places == 0 { "{sign}{digits}" } else { "{sign}{digits[..point]}.{digits[point..]}" }
 }
+
+// Writes every digit. The denominator has to divide a power of ten, as it does when the chances
+// were given as decimals.
+pub fn Fraction.to_decimal(self) -> Text {
+  // It takes a place for each factor of 2 or 5, and there are fewer of those than there are bits.
+  @to_fixed(@denominator.magnitude.bit_length()).without_trailing_zeros()
+}

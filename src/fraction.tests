@@ -13,3 +13,10 @@ test "a fraction is rounded to the nearest, with halves going away from 0" {
   expect Fraction.of(-1, 1000).to_fixed(2) == "0.00"
   expect Fraction.of(1999, 2).to_fixed(0) == "1000"
 }
+
+test "a decimal fraction is written in full" {
+  expect Fraction.of(1, 1024).to_decimal() == "0.0009765625"
+  expect Fraction.of(-3, 125).to_decimal() == "-0.024"
+  expect Fraction.of(500, 5).to_decimal() == "100"
+  expect Fraction.of(0, 1).to_decimal() == "0"
+}

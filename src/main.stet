@@ -1,4 +1,4 @@
-// barrels FILE
+// barrels [--exact] FILE
 //
 // Reads the description of a platform, and prints a report on its production.
 import cli
@@ -11,6 +11,7 @@ import ./warnings
 // Works out the chance of each production level of a platform whose equipment can weaken or fail.
 data Options {
   file: cli.FileOrDash,  // the platform's description, or - for standard input
+  exact: Bool,           // print every digit, without rounding
 }
 
 Options is cli.Cli { file as "FILE" }
@@ -36,7 +37,8 @@ fn main() -> u8 {
     Log.line("barrels: warning: {system.unquoted_line(warning)}")
   }
 
-  io.with_stdout(print => print(report.report(described))) catch e {
+  output = report.report(described, if options.exact { :exact } else { :rounded })
+  io.with_stdout(print => print(output)) catch e {
     return report_error(3, "the report is incomplete: {e.text()}")
   }
 

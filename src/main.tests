@@ -46,6 +46,16 @@ test "the report on the small example, from a file or standard input" with scena
   })
 }
 
+test "--exact prints every digit" with scenarios {
+  pumps = List.filled_by(12, n => "item P{n}: reservoir -> export: 1 at 99.9%, 0 at 0.1%")
+  with_tool(() => {
+    printed = run_command("--exact -", input: pumps.join("\n")).stdout
+    expect printed.contains(" 11.988  bbl/d")
+    expect printed.contains(" 98.8065780494208923208494780065988001% ")  // 0.999^12
+    expect printed.contains(" 0.0000000000000000000000000000000001% ")   // 0.001^12
+  })
+}
+
 test "an item that's cut off gets a warning, and the report is still printed" with scenarios {
   with_tool(() => {
     ran = run_command("-", input: "item P: reservoir -> exprot: 5")

@@ -1,40 +1,44 @@
 // Lays out the results for a terminal.
 import big { Integer }
-import decimal
 import unicode
 import ./description { Description }
 import ./distribution { Distribution, Level, Outcome }
+import ./figures { Precision, average_text, chance_text, level_text }
 import ./fraction { Fraction }
-import ./network { rate_places }
 import ./platform { Platform }
 import ./upgrades { Assessment }
 
-pub fn report(description: Description) -> Text {
+pub fn report(description: Description, precision: Precision) -> Text {
   today = Distribution.of(description.platform)
   levels = today.levels()
   full = levels[0].throughput
   var sections: List<Text> = [
-    summary(description, today, full),
-    level_table(levels, description.unit),
-    bottleneck_table(description.platform, today, full),
+    summary(description, today, full, precision),
+    level_table(levels, description.unit, precision),
+    bottleneck_table(description.platform, today, full, precision),
   ]
 
   if not description.upgrades.is_empty() {
     ranked = upgrades.rank(description.upgrades, today.average_throughput())
-    sections.push(upgrade_table(ranked, description.unit))
+    sections.push(upgrade_table(ranked, description.unit, precision))
   }
 
   sections.join("\n")
 }
 
-fn summary(description: Description, today: Distribution, full: i128) -> Text {
+fn summary(
+  description: Description,
+  today: Distribution,
+  full: i128,
+  precision: Precision,
+) -> Text {
   average = today.average_throughput()
   lost =
     Fraction { numerator: Integer.from_i128(full), denominator: Integer.from_int(1) }.minus(average)
   rows: List<List<Text>> = [
     ["Full production", level_text(full), description.unit],
-    ["Average production", average_text(average), description.unit],
-    ["Average loss", average_text(lost), description.unit],
+    ["Average production", average_text(average, precision), description.unit],
+    ["Average loss", average_text(lost, precision), description.unit],
     ["Combinations", combination_count(description.platform).decimal().with_commas()],
     ["Groups calculated", today.group_count.with_commas()],
   ]
@@ -48,13 +52,13 @@ fn combination_count(platform: Platform) -> Integer {
   count
 }
 
-fn level_table(levels: [Level], unit: Str) -> Text {
+fn level_table(levels: [Level], unit: Str, precision: Precision) -> Text {
   var rows: List<List<Text>> = [["Level ({unit})", "Chance", "This or more"]]
   for level in levels {
     rows.push([
       level_text(level.throughput),
-      chance_text(level.chance),
-      chance_text(level.chance_of_at_least),
+      chance_text(level.chance, precision),
+      chance_text(level.chance_of_at_least, precision),
     ])
   }
 
@@ -76,7 +80,12 @@ fn Bottleneck.of(
   }
 }
 
-fn bottleneck_table(platform: Platform, today: Distribution, full: i128) -> Text {
+fn bottleneck_table(
+  platform: Platform,
+  today: Distribution,
+  full: i128,
+  precision: Precision,
+) -> Text {
   var bottlenecks = List<Bottleneck>()
   for at, item in platform.items {
     bottlenecks.push(Bottleneck.of(item.name, today, full, outcome => outcome.is_bottleneck[at]))
@@ -92,43 +101,26 @@ fn bottleneck_table(platform: Platform, today: Distribution, full: i128) -> Text
     if bottleneck.chance.sign() == 0 { continue }
     rows.push([
       bottleneck.name,
-      chance_text(bottleneck.chance),
-      chance_text(bottleneck.chance_below_full),
+      chance_text(bottleneck.chance, precision),
+      chance_text(bottleneck.chance_below_full, precision),
     ])
   }
 
   unicode.format_table(rows, [:left, :right, :right])
 }
 
-fn upgrade_table(ranked: [Assessment], unit: Str) -> Text {
+fn upgrade_table(ranked: [Assessment], unit: Str, precision: Precision) -> Text {
   var rows: List<List<Text>> = [["Rank", "Upgrade", "Gain ({unit})", "New average"]], rank = 1
   for at, upgrade in ranked {
     // Equal gains share a rank.
     if at > 0 and upgrade.gain.compare(ranked[at - 1].gain) != 0 { rank = at + 1 }
-    rows.push(["{rank}", upgrade.name, average_text(upgrade.gain), average_text(upgrade.average)])
+    rows.push([
+      "{rank}",
+      upgrade.name,
+      average_text(upgrade.gain, precision),
+      average_text(upgrade.average, precision),
+    ])
   }
 
   unicode.format_table(rows, [:right, :left, :right, :right])
-}
-
-fn level_text(throughput: i128) -> Text {
-  decimal.text(throughput, rate_places).without_trailing_zeros().with_commas()
-}
-
-// Rounding never makes a small gain or loss look like none at all.
-fn average_text(rate: Fraction) -> Text {
-  rounded = rate.times(Fraction.of(1, 10.pow(rate_places))).to_fixed(2)
-  if rounded == "0.00" and rate.sign() != 0 {
-    return if rate.sign() > 0 { "<0.01" } else { ">-0.01" }
-  }
-
-  rounded.with_commas()
-}
-
-// Rounding never makes something look impossible or certain.
-fn chance_text(chance: Fraction) -> Text {
-  rounded = chance.times(Fraction.of(100, 1)).to_fixed(4)
-  if rounded == "0.0000" and chance.sign() > 0 { return "<0.0001%" }
-  if rounded == "100.0000" and chance.compare(Fraction.of(1, 1)) < 0 { return ">99.9999%" }
-  "{rounded}%"
 }
