@@ -2,6 +2,7 @@
 import server/scenarios { CommandResult, run_command, start_command, write_file }
 
 const small: [u8] = embed "../examples/small.platform"
+const north_field: [u8] = embed "../examples/north-field.platform"
 
 fn with_tool(scene: fn()) {
   scenarios.run(main, autostart: false, () => {
@@ -43,6 +44,14 @@ test "the report on the small example, from a file or standard input" with scena
   with_tool(() => {
     expect run_command("small") == CommandResult { stdout: small_report }
     expect run_command("-", input: small) == CommandResult { stdout: small_report }
+  })
+}
+
+test "the larger example has no warnings, and a wider pipeline recovers nothing" with scenarios {
+  with_tool(() => {
+    ran = run_command("-", input: north_field)
+    expect ran.exit_code == 0 and ran.stderr == ""
+    expect ran.stdout.words().list().join(" ").ends_with("5 Wider pipeline 0.00 42,782.33")
   })
 }
 

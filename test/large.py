@@ -1,0 +1,76 @@
+#!/usr/bin/env python3
+"""Runs the built program on a platform with far too many combinations to try one by one.
+
+The platform is a row of stages, so its exact distribution can also be found with no flows or
+groups: capacities side by side add up, and the least of those in a row wins.
+"""
+import operator
+import os
+import subprocess
+from collections import defaultdict
+from fractions import Fraction
+from functools import reduce
+
+lines = []
+
+
+def item(name, start, end, capacity, keyword="item"):
+    states = {capacity: "90", capacity // 2: "7.5", 0: "2.5"}
+    listed = ", ".join(f"{rate} at {percent}%" for rate, percent in states.items())
+    lines.append(f"{keyword} {name}: {start} -> {end}: {listed}")
+    return {rate: Fraction(percent) / 100 for rate, percent in states.items()}
+
+
+def combine(operation, parts):
+    def pair(left, right):
+        chances = defaultdict(Fraction)
+        for a, chance_a in left.items():
+            for b, chance_b in right.items():
+                chances[operation(a, b)] += chance_a * chance_b
+        return chances
+
+    return reduce(pair, parts)
+
+
+def in_stages(stages):
+    return combine(min, [combine(operator.add, stage) for stage in stages])
+
+
+def average(chances):
+    return sum(rate * chance for rate, chance in chances.items())
+
+
+def number(text):
+    return Fraction(text.replace(",", "").rstrip("%"))
+
+
+wells = [item(f"W{n}", "reservoir", "manifold", 10000 + 2000 * n) for n in range(7)]
+trains = [
+    combine(min, [item(f"H{n}", "manifold", n, 30000), item(f"L{n}", n, "suction", 28000)])
+    for n in range(4)
+]
+pumps = [item(f"P{n}", "suction", "discharge", 24000) for n in range(4)]
+riser = [item("Riser", "discharge", "export", 90000)]
+lines.append("upgrade Spare")
+spare = item("P4", "suction", "discharge", 24000, keyword="add")
+
+today = in_stages([wells, trains, pumps, riser])
+upgraded = in_stages([wells, trains, pumps + [spare], riser])
+
+report = subprocess.run(
+    [os.environ["PROGRAM"], "--exact", "-"],
+    input="\n".join(lines),
+    stdout=subprocess.PIPE,
+    text=True,
+    check=True,
+).stdout
+summary, levels, _, upgrades = (
+    [row.split() for row in section.splitlines()] for section in report.split("\n\n")
+)
+
+assert {number(row[0]): number(row[1]) / 100 for row in levels[1:]} == today, report
+assert number(summary[1][2]) == average(today), report
+assert number(upgrades[1][2]) == average(upgraded) - average(today), report
+
+combinations, groups = number(summary[3][1]), number(summary[4][2])
+assert combinations == 3**20 and groups < combinations / 100, report
