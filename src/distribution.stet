@@ -1,11 +1,8 @@
 // Adds up the chances of a platform's groups, and answers questions about the result.
 import big { Integer }
 import ./fraction { Fraction }
-import ./groups { Block, Groups }
+import ./groups { Block, Groups, Outcome }
 import ./platform { Item, Platform }
-
-// What an engineer would see in one combination.
-pub data Outcome { throughput: i128, is_bottleneck: List<Bool> }
 
 // An outcome's chance is its weight divided by the total.
 pub type Distribution {
@@ -17,8 +14,7 @@ pub type Distribution {
 pub fn Distribution.of(platform: Platform) -> Distribution {
   var weights = Map<Outcome, Integer>(), group_count = 0
   for group in Groups.of(platform) {
-    outcome = Outcome { throughput: group.throughput, is_bottleneck: group.is_bottleneck }
-    edit weight = weights.get_or_insert(outcome, Integer.from_int(0))
+    edit weight = weights.get_or_insert(group.outcome, Integer.from_int(0))
     weight = weight.add(block_weight(platform.items, group.block))
     group_count += 1
   }

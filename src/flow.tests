@@ -1,4 +1,5 @@
 import ./model { Junction, Pipe }
+import ./network { crosses }
 
 fn network_of(pipes: [Pipe]) -> Network {
   var built = Network.new()

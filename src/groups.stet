@@ -4,14 +4,20 @@
 // could be any better and nothing would change, so all of its capacities stay in the group. An item
 // on a cut is fixed where it is, and the combinations in which it's better are set aside, to be
 // divided in the same way.
-import ./flow { Flow, NarrowestCuts, crosses, maximize }
-import ./network { Rate }
-import ./platform { Item, Platform }
+import ./flow { Flow, NarrowestCuts, maximize }
+import ./network { Network, Rate, crosses }
+import ./platform { Item, Platform, is_combination }
+import ./rules { delivers, is_bottleneck, is_maximum, leads_over }
 
 // The combinations in which each item is at its floor or, if it isn't fixed, anywhere above that.
-pub data Block { floor: List<Rate>, is_fixed: List<Bool> }
+pub data Block { floor: List<Rate>, is_fixed: List<Bool> } where floor.size == is_fixed.size
 
 pub fn Block.everything(items: [Item]) -> Block {
+  claim is_combination(items, result.floor)
+  claim every capacities: List<Rate> {
+    if is_combination(items, capacities) { result.has(capacities) }
+  }
+
   Block {
     floor: items.map(item => item.lowest_capacity()),
     is_fixed: List.filled(items.size, false),
@@ -19,46 +25,160 @@ pub fn Block.everything(items: [Item]) -> Block {
 }
 
 pub fn Block.allows(self, item: Size, capacity: Rate) -> Bool {
+  require item < @floor.size
+
   if @is_fixed[item] { capacity == @floor[item] } else { capacity >= @floor[item] }
 }
 
-// Combinations that all have the same throughput and the same bottlenecks.
-pub data Group { block: Block, throughput: i128, is_bottleneck: List<Bool> }
+pub spec fn Block.has(self, capacities: [Rate]) -> Bool {
+  capacities.size == @floor.size and every item, capacity in capacities { @allows(item, capacity) }
+}
+
+// What an engineer would see in one combination.
+pub data Outcome { throughput: i128, is_bottleneck: List<Bool> }
+
+pub spec fn has_outcome(network: Network, capacities: [Rate], outcome: Outcome) -> Bool {
+  capacities.size == network.links.size
+    and outcome.is_bottleneck.size == network.links.size
+    and is_maximum(network, capacities, outcome.throughput)
+    and every at, link in network.links {
+      outcome.is_bottleneck[at] == is_bottleneck(network, capacities, outcome.throughput, link)
+    }
+}
+
+pub data Group { block: Block, outcome: Outcome }
+
+// Every combination in the group has its outcome, and there's at least one.
+pub spec fn Group.is_right(self, platform: Platform) -> Bool {
+  is_combination(platform.items, @block.floor) and every capacities: List<Rate> {
+    if @block.has(capacities) { has_outcome(platform.network, capacities, @outcome) }
+  }
+}
 
 // A block that hasn't been divided yet, with a flow that fits its floor to carry on from.
 data Pending { block: Block, flow: Flow }
 
+spec fn Pending.is_ready(self, platform: Platform) -> Bool {
+  is_combination(platform.items, @block.floor)
+    and delivers(platform.network, @block.floor, @flow.rates, @flow.throughput)
+}
+
 // Gives out the groups one at a time, since there may be too many to keep.
-pub type Groups { platform: Platform, pending: List<Pending> }
+pub type Groups {
+  pub readonly platform: Platform,
+  pending: List<Pending>,
+  pub readonly given: ProofOnly<List<Group>> = proof_only([]),
+}
+  claim every waiting in @pending { waiting.is_ready(@platform) }
+  claim every capacities: List<Rate> {
+    if is_combination(@platform.items, capacities) {
+      @given.count(group => group.block.has(capacities))
+          + @pending.count(waiting => waiting.block.has(capacities))
+        == 1
+    }
+  }
+
+pub spec fn covers_once(items: [Item], groups: [Group]) -> Bool {
+  every capacities: List<Rate> {
+    if is_combination(items, capacities) { groups.count(group => group.block.has(capacities)) == 1 }
+  }
+}
 
 pub fn Groups.of(take platform: Platform) -> Groups {
+  claim result.platform == old platform and result.given == []
+
   first = Pending { block: Block.everything(platform.items), flow: Flow.stopped(platform.network) }
   Groups { platform, pending: [first] }
 }
 
 pub Groups is Iterator {
   fn next(edit self) -> Group? {
-    var current = try @pending.pop()
-    cuts = maximize(@platform.network, current.block.floor, edit current.flow)
-    for item in items_to_fix(@platform, current.block, cuts) {
-      if @platform.items[item].capacity_above(current.block.floor[item]) is some(capacity) {
-        var better = copy current
-        better.block.floor[item] = capacity
-        @pending.push(better)
-      }
+    claim @platform == old @platform
 
-      current.block.is_fixed[item] = true
+    // Each combination in a group has the group's throughput and bottlenecks.
+    claim if result is some(group) { group.is_right(@platform) and @given == old @given + [group] }
+
+    // When the groups run out, they've covered every combination exactly once.
+    claim if result is none {
+      covers_once(@platform.items, @given) and @given == old @given
     }
 
-    is_bottleneck =
+    var current = try @pending.pop()
+    spec whole = current.block
+    spec others = @pending
+    cuts = maximize(@platform.network, current.block.floor, edit current.flow)
+    spec solved = current.flow
+    to_fix = items_to_fix(@platform, current.block, cuts)
+    for at, item in to_fix {
+      invariant current.block.floor == whole.floor and current.flow == solved
+      invariant every other in 0..whole.floor.size {
+        current.block.is_fixed[other] == (whole.is_fixed[other] or to_fix[..at].has(other))
+      }
+
+      invariant every waiting in @pending { waiting.is_ready(@platform) }
+      invariant every capacities: List<Rate> {
+        if is_combination(@platform.items, capacities) {
+          @pending.count(waiting => waiting.block.has(capacities))
+              + Int(current.block.has(capacities))
+            == others.count(waiting => waiting.block.has(capacities)) + Int(whole.has(capacities))
+        }
+      }
+
+      if current.fix(@platform, item) is some(better) { @pending.push(better) }
+    }
+
+    on_both_cuts =
       @platform.network.links.map(link => crosses(link, cuts.first) and crosses(link, cuts.last))
-    Group { block: current.block, throughput: current.flow.throughput, is_bottleneck }
+    outcome = Outcome { throughput: current.flow.throughput, is_bottleneck: on_both_cuts }
+    group = Group { block: current.block, outcome }
+    prove every capacities: List<Rate> {
+      if group.block.has(capacities) { has_outcome(@platform.network, capacities, group.outcome) }
+    } by {
+      flow.cuts_decide(@platform.network, whole.floor, capacities, solved, cuts)
+    }
+
+    @given = proof_only(@given + [group])
+    group
   }
+}
+
+// Fixes an item at its floor, and returns the combinations that this leaves out, if there are any.
+fn Pending.fix(edit self, platform: Platform, item: Size) -> Pending? {
+  proved require @is_ready(platform) and item < @block.floor.size
+  claim @flow == old @flow and @block.floor == old @block.floor
+  claim @block.is_fixed == (old @block.is_fixed).with_item_at(item, true)
+  claim if result is some(better) { better.is_ready(platform) }
+  claim every capacities: List<Rate> {
+    if is_combination(platform.items, capacities) {
+      Int((old @block).has(capacities))
+        == Int(@block.has(capacities))
+          + Int(result is some(better) and better.block.has(capacities))
+    }
+  }
+
+  if @block.is_fixed[item] { return none }
+  var better: Pending? = none
+  if platform.items[item].capacity_above(@block.floor[item]) is some(capacity) {
+    var raised = copy self
+    raised.block.floor[item] = capacity
+    better = raised
+  }
+
+  @block.is_fixed[item] = true
+  better
 }
 
 // The items on either cut that aren't fixed yet. Any order would be right, but there are fewer
 // groups if those with the most to gain come first.
 fn items_to_fix(platform: Platform, block: Block, cuts: NarrowestCuts) -> List<Size> {
+  proved require block.floor.size == platform.items.size
+  claim every item in result { item < platform.items.size }
+  claim every item, link in platform.network.links {
+    if leads_over(link, cuts.first) or leads_over(link, cuts.last) {
+      block.is_fixed[item] or result.has(item)
+    }
+  }
+
   var items = List<Size>()
   for item, link in platform.network.links {
     if not block.is_fixed[item] and (crosses(link, cuts.first) or crosses(link, cuts.last)) {

@@ -9,8 +9,8 @@ test "each combination is in one group, which has its flow and its bottlenecks" 
     homes =
       groups.filter(group => every at, pipe in pipes { group.block.allows(at, pipe.capacity) })
     expect homes.size == 1
-    expect homes[0].throughput == model.max_flow(pipes)
-    expect homes[0].is_bottleneck
+    expect homes[0].outcome.throughput == model.max_flow(pipes)
+    expect homes[0].outcome.is_bottleneck
       == List.filled_by(pipes.size, at => model.is_bottleneck(pipes, at))
   }
 }
@@ -22,5 +22,5 @@ test "pumps behind a shut export line are never told apart" {
 }
 
 test "a platform with no items has one group, which delivers nothing" {
-  expect Groups.of(Platform.new()).map(group => group.throughput) == [0]
+  expect Groups.of(Platform.new()).map(group => group.outcome.throughput) == [0]
 }

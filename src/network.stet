@@ -15,11 +15,31 @@ pub fn Link.other_end(self, junction: Size) -> Size {
   if junction == @from { @to } else { @from }
 }
 
+// A cut puts each junction on the side of the reservoir or on that of the export line.
+pub type Side = upstream | downstream
+
+// Whether this link leads from the upstream side of a cut to the downstream side.
+pub fn crosses(link: Link, cut: [Side]) -> Bool {
+  cut[link.from] == :upstream and cut[link.to] == :downstream
+}
+
 pub type Network {
   pub readonly links: List<Link>,
   // For each junction, the positions of the links that enter or leave it.
   pub readonly links_at: List<List<Size>>,
 }
+  claim @links_at.size >= 2
+  claim every at, link in @links {
+    link.from < @links_at.size
+      and link.to < @links_at.size
+      and @links_at[link.from].has(at)
+      and @links_at[link.to].has(at)
+  }
+  claim every junction, positions in @links_at {
+    every at in positions {
+      at < @links.size and (@links[at].from == junction or @links[at].to == junction)
+    }
+  }
 
 pub fn Network.new() -> Network { Network { links: [], links_at: [[], []] } }
 
@@ -27,6 +47,8 @@ pub fn Network.junction_count(self) -> Size { @links_at.size }
 
 // Adds a link, along with any junctions up to its ends that the network doesn't have yet.
 pub fn Network.add(edit self, link: Link) {
+  claim @links == old @links + [link]
+
   while @links_at.size <= max(link.from, link.to) { @links_at.push([]) }
   @links_at[link.from].push(@links.size)
   @links_at[link.to].push(@links.size)

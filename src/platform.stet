@@ -8,7 +8,14 @@ pub type States = List<State> where it.size > 0
 
 pub data Item { name: Text, states: States }
 
+pub spec fn Item.can_run_at(self, capacity: Rate) -> Bool {
+  any state in @states { state.capacity == capacity }
+}
+
 pub fn Item.lowest_capacity(self) -> Rate {
+  claim @can_run_at(result)
+  claim every state in @states { state.capacity >= result }
+
   @states.map(state => state.capacity).min() else panic("an item has a state")
 }
 
@@ -18,6 +25,11 @@ pub fn Item.highest_capacity(self) -> Rate {
 
 // The item's next capacity up from this one, if it has any.
 pub fn Item.capacity_above(self, capacity: Rate) -> Rate? {
+  claim if result is some(above) { above > capacity and @can_run_at(above) }
+  claim every state in @states {
+    state.capacity <= capacity or (result is some(above) and above <= state.capacity)
+  }
+
   var next: Rate? = none
   for state in @states {
     if state.capacity > capacity { next = min(state.capacity, next else state.capacity) }
@@ -28,6 +40,12 @@ pub fn Item.capacity_above(self, capacity: Rate) -> Rate? {
 
 // Each item has the same position as its link in the network.
 pub type Platform { pub readonly network: Network, pub readonly items: List<Item> }
+  claim @items.size == @network.links.size
+
+// A combination has one capacity for each item.
+pub spec fn is_combination(items: [Item], capacities: [Rate]) -> Bool {
+  capacities.size == items.size and every at, item in items { item.can_run_at(capacities[at]) }
+}
 
 pub fn Platform.new() -> Platform { Platform { network: Network.new(), items: [] } }
 

@@ -2,9 +2,10 @@
 import big { Integer }
 import unicode
 import ./description { Description }
-import ./distribution { Distribution, Level, Outcome }
+import ./distribution { Distribution, Level }
 import ./figures { Precision, average_text, chance_text, level_text }
 import ./fraction { Fraction }
+import ./groups { Outcome }
 import ./platform { Platform }
 import ./upgrades { Assessment }
 

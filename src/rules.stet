@@ -1,0 +1,82 @@
+// What it means to be a flow, a maximum flow and a bottleneck. The claims elsewhere use these
+// definitions, and no code does.
+part proofs/rules
+
+import ./network { Link, Network, Rate, Side, export_line, reservoir }
+
+// What a link at this rate brings to a junction, less what it takes away.
+pub spec fn brought_to(junction: Int, link: Link, rate: Int) -> Int {
+  (if link.to == junction { rate } else { 0 }) - (if link.from == junction { rate } else { 0 })
+}
+
+// What enters a junction, less what leaves it.
+pub spec fn surplus(links: [Link], rates: [Rate], junction: Int) -> Int {
+  require rates.size == links.size
+
+  range_list(0, links.size).sum(at => brought_to(junction, links[at], rates[at]))
+}
+
+// No link carries more than its capacity, and what enters a junction leaves it. A Rate is never
+// negative, so nothing flows backward.
+pub spec fn is_flow(network: Network, capacities: [Rate], rates: [Rate]) -> Bool {
+  capacities.size == network.links.size
+    and rates.size == network.links.size
+    and (every at in 0..rates.size { rates[at] <= capacities[at] })
+    and every junction in 0..network.links_at.size {
+      junction == reservoir
+        or junction == export_line
+        or surplus(network.links, rates, junction) == 0
+    }
+}
+
+// These rates are a flow that brings this much to the export line.
+pub spec fn delivers(network: Network, capacities: [Rate], rates: [Rate], amount: Int) -> Bool {
+  is_flow(network, capacities, rates) and surplus(network.links, rates, export_line) == amount
+}
+
+// Some flow brings this much to the export line, and none brings more.
+pub spec fn is_maximum(network: Network, capacities: [Rate], throughput: Int) -> Bool {
+  (any rates: List<Rate> { delivers(network, capacities, rates, throughput) })
+    and every rates: List<Rate> {
+      if is_flow(network, capacities, rates) {
+        surplus(network.links, rates, export_line) <= throughput
+      }
+    }
+}
+
+pub spec fn is_cut(network: Network, cut: [Side]) -> Bool {
+  cut.size == network.links_at.size
+    and cut[reservoir] == :upstream
+    and cut[export_line] == :downstream
+}
+
+pub spec fn leads_over(link: Link, cut: [Side]) -> Bool {
+  link.from < cut.size
+    and link.to < cut.size
+    and cut[link.from] == :upstream
+    and cut[link.to] == :downstream
+}
+
+// The total capacity of the links that lead over a cut.
+pub spec fn width(links: [Link], capacities: [Rate], cut: [Side]) -> Int {
+  require capacities.size == links.size
+
+  range_list(0, links.size)
+    .sum(at => if leads_over(links[at], cut) { Int(capacities[at]) } else { 0 })
+}
+
+// Every cut that holds the flow down to `throughput` passes through this link.
+pub spec fn is_bottleneck(
+  network: Network,
+  capacities: [Rate],
+  throughput: Int,
+  link: Link,
+) -> Bool {
+  require capacities.size == network.links.size
+
+  every cut: List<Side> {
+    if is_cut(network, cut) and width(network.links, capacities, cut) == throughput {
+      leads_over(link, cut)
+    }
+  }
+}
