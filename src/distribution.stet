@@ -1,8 +1,11 @@
 // Adds up the chances of a platform's groups, and answers questions about the result.
+part proofs/distribution
+
 import big { Integer }
 import ./fraction { Fraction }
-import ./groups { Block, Groups, Outcome }
-import ./platform { Item, Platform }
+import ./groups { Block, Group, Groups, Outcome, covers_once, has_outcome }
+import ./network { Network, Rate }
+import ./platform { Item, Platform, State, is_combination }
 
 // An outcome's chance is its weight divided by the total.
 pub type Distribution {
@@ -11,23 +14,72 @@ pub type Distribution {
   pub readonly group_count: Int,
 }
 
+// One state of each item. They're independent, so their weights multiply.
+spec data Combination { capacities: List<Rate>, weight: Int }
+
+spec fn combinations(items: [Item]) -> [Combination] {
+  last = items.last() else return [Combination { capacities: [], weight: 1 }]
+  combinations(items[..items.size - 1])
+    .flat_map(earlier => last.states.map(state => earlier.and_then(state)))
+}
+
+spec fn Combination.and_then(self, state: State) -> Combination {
+  Combination { capacities: @capacities + [state.capacity], weight: @weight * state.weight }
+}
+
+// The weight that an outcome would get if each combination were tried in turn.
+spec fn true_weight(platform: Platform, outcome: Outcome) -> Int {
+  combinations(platform.items)
+    .sum(one => if has_outcome(platform.network, one.capacities, outcome) { one.weight } else { 0 })
+}
+
+spec fn weight_in(weights: Map<Outcome, Integer>, outcome: Outcome) -> Int {
+  if weights.get(outcome) is some(weight) { weight.value() } else { 0 }
+}
+
 pub fn Distribution.of(platform: Platform) -> Distribution {
+  // Each outcome's chance is exactly what trying every combination would give.
+  claim every outcome: Outcome {
+    weight_in(result.weights, outcome) == true_weight(platform, outcome)
+  }
+
+  claim result.total.value() == combinations(platform.items).sum(one => one.weight)
+
   var weights = Map<Outcome, Integer>(), group_count = 0
-  for group in Groups.of(platform) {
+  var groups = Groups.of(platform)
+  while groups.next() is some(group) {
+    invariant groups.platform == platform
+    invariant every given in groups.given { given.is_right(platform) }
+    invariant every outcome: Outcome {
+      weight_in(weights, outcome) == weight_of_groups(platform.items, groups.given, outcome)
+    }
+
     edit weight = weights.get_or_insert(group.outcome, Integer.from_int(0))
     weight = weight.add(block_weight(platform.items, group.block))
     group_count += 1
   }
 
-  total = block_weight(platform.items, Block.everything(platform.items))
-  Distribution { weights, total, group_count }
+  prove every outcome: Outcome {
+    weight_of_groups(platform.items, groups.given, outcome) == true_weight(platform, outcome)
+  } by {
+    groups_give_true_weight(platform, groups.given, outcome)
+  }
+
+  everything = Block.everything(platform.items)
+  proof combinations_are_possible(platform.items)
+  Distribution { weights, total: block_weight(platform.items, everything), group_count }
 }
 
 // Items are independent, so this is the product of what the block allows of each item.
 fn block_weight(items: [Item], block: Block) -> Integer {
+  proved require block.floor.size == items.size
+  claim result.value() == weight_within(items, block)
+
   // Big multiplications are slow, so factors are gathered in an Int for as long as they fit.
   var product = Integer.from_int(1), gathered = 1
   for at, item in items {
+    invariant product.value() * gathered == product_within(items[..at], block)
+
     factor =
       item.states.sum(state => if block.allows(at, state.capacity) { state.weight } else { 0 })
     if gathered.checked_mul(factor) is some(more) {
@@ -38,6 +90,7 @@ fn block_weight(items: [Item], block: Block) -> Integer {
     }
   }
 
+  proof product_is_sum(items, block)
   product.mul_int(gathered)
 }
 
