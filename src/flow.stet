@@ -67,6 +67,7 @@ pub fn maximize(network: Network, capacities: [Rate], edit flow: Flow) -> Narrow
     and is_outermost(network, capacities, flow.rates, result.last, :downstream)
 
   loop {
+    // The flow is a possible one after every route, and not only at the end.
     invariant delivers(network, capacities, flow.rates, flow.throughput)
 
     from_reservoir = search(network, capacities, flow.rates, :upstream)
@@ -117,20 +118,11 @@ fn search(network: Network, capacities: [Rate], rates: [Rate], side: Side) -> Se
   cut[start] = side
 
   while done < queue.size {
-    invariant cut.size == network.links_at.size and arrivals.size == cut.size and cut[start] == side
     invariant is_queued(cut, side, arrivals, queue)
     invariant is_full_so_far(network.links, capacities, rates, cut, side, arrivals, done)
-    invariant is_forced(network, capacities, rates, cut, side)
-    invariant if side == :upstream { has_routes(network.links, capacities, rates, cut, arrivals) }
 
     junction = queue[done]
     for tried, link in network.links_at[junction] {
-      invariant cut.size == network.links_at.size
-        and arrivals.size == cut.size
-        and cut[start] == side
-      invariant is_queued(cut, side, arrivals, queue)
-        and done < queue.size
-        and queue[done] == junction
       invariant is_full_so_far(network.links, capacities, rates, cut, side, arrivals, done)
       invariant every at in network.links_at[junction][..tried] {
         spare_over(cut, network.links[at], capacities[at], rates[at]) == 0
@@ -142,7 +134,6 @@ fn search(network: Network, capacities: [Rate], rates: [Rate], side: Side) -> Se
       room = room_over_cut(network.links[link], capacities[link], rates[link], cut)
       if room > 0 {
         next = network.links[link].other_end(junction)
-        prove cut[junction] == side and cut[next] != side
         cut[next] = side
         arrivals[next] = Arrival {
           link,
@@ -193,10 +184,8 @@ fn send_more(network: Network, capacities: ProofOnly<List<Rate>>, found: Search,
           + brought_to(other, Link { from: junction, to: export_line }, amount)
     }
 
-    prove leads_back(links, capacities, at_first, found.cut, found.arrivals, junction)
     link = found.arrivals[junction].link
     spec before = flow.rates
-    prove before[link] == at_first[link]
     flow.rates[link] += if network.links[link].to == junction { amount } else { -amount }
     prove every other in 0..found.cut.size {
       surplus(links, flow.rates, other)

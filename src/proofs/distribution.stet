@@ -44,12 +44,7 @@ proof fn one_is_extended(earlier: Combination, states: [State], block: Block) {
   claim states.map(state => earlier.and_then(state)).sum(one => one.weight_within(block))
     == earlier.weight_within(block) * allowed_weight(states, block, earlier.capacities.size)
 
-  if states.last() is some(last) {
-    one_is_extended(earlier, states[..states.size - 1], block)
-    prove starts_within(earlier.and_then(last).capacities, block)
-      == (starts_within(earlier.capacities, block)
-        and block.allows(earlier.capacities.size, last.capacity))
-  }
+  if states.last() is some(last) { one_is_extended(earlier, states[..states.size - 1], block) }
 }
 
 proof fn all_are_extended(all: [Combination], states: [State], block: Block, item: Int) {
@@ -81,8 +76,6 @@ proof fn product_is_sum(items: [Item], block: Block) {
 proof fn outcome_is_unique(network: Network, capacities: [Rate], a: Outcome, b: Outcome) {
   require has_outcome(network, capacities, a), has_outcome(network, capacities, b)
   claim a == b
-
-  prove a.throughput == b.throughput
 }
 
 // The weight that these groups give to an outcome on account of one combination.
@@ -118,10 +111,7 @@ proof fn credit_is_right(platform: Platform, groups: [Group], one: Combination, 
 
   if groups.last() is some(last) {
     credit_is_right(platform, groups[..groups.size - 1], one, outcome)
-    prove last.is_right(platform)
-    prove last.block.has(one.capacities) == starts_within(one.capacities, last.block)
     if last.block.has(one.capacities) {
-      prove has_outcome(platform.network, one.capacities, last.outcome)
       if has_outcome(platform.network, one.capacities, outcome) {
         outcome_is_unique(platform.network, one.capacities, outcome, last.outcome)
       }

@@ -94,8 +94,10 @@ pub proof fn cuts_decide(
   }
 
   links = network.links
+
+  // The same flow still fits, and still fills the cuts, since nothing on them was raised.
   prove delivers(network, raised, flow.rates, flow.throughput)
-  prove is_full(links, raised, flow.rates, cuts.first)
+    and is_full(links, raised, flow.rates, cuts.first)
     and is_full(links, raised, flow.rates, cuts.last)
   rules.full_cut_gives_maximum(network, raised, flow.rates, cuts.first, flow.throughput)
   rules.cut_limits_flow(network, raised, flow.rates, cuts.first)
