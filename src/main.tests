@@ -13,11 +13,11 @@ fn with_tool(scene: fn()) {
 
 // These figures come from trying each combination, apart from the program.
 const small_report = """
+  Combinations: 12. Groups calculated: 8.
+
   Full production       10,000  bbl/d
   Average production  8,574.00  bbl/d
   Average loss        1,426.00  bbl/d
-  Combinations              12
-  Groups calculated          8
 
   Level (bbl/d)    Chance  This or more
          10,000  64.8000%      64.8000%
@@ -69,7 +69,10 @@ test "an item that's cut off gets a warning, and the report is still printed" wi
   with_tool(() => {
     ran = run_command("-", input: "item P: reservoir -> exprot: 5")
     expect ran.stderr == "barrels: warning: nothing leads from \"P\" to the export line\n"
-    expect ran.exit_code == 0 and ran.stdout.starts_with("Full production        0  bbl/d\n")
+    expect ran.exit_code == 0
+      and ran.stdout.starts_with(
+        "Combinations: 1. Groups calculated: 1.\n\nFull production        0  bbl/d\n"
+      )
   })
 }
 

@@ -40,11 +40,11 @@ fn summary(
     ["Full production", level_text(full), description.unit],
     ["Average production", average_text(average, precision), description.unit],
     ["Average loss", average_text(lost, precision), description.unit],
-    ["Combinations", combination_count(description.platform).decimal().with_commas()],
-    ["Groups calculated", today.group_count.with_commas()],
   ]
 
-  unicode.format_table(rows, [:left, :right])
+  combinations = combination_count(description.platform).decimal().with_commas()
+  "Combinations: {combinations}. Groups calculated: {today.group_count.with_commas()}.\n\n"
+    + unicode.format_table(rows, [:left, :right])
 }
 
 fn combination_count(platform: Platform) -> Integer {

@@ -41,7 +41,7 @@ def average(chances):
 
 
 def number(text):
-    return Fraction(text.replace(",", "").rstrip("%"))
+    return Fraction(text.replace(",", "").rstrip("%."))
 
 
 wells = [item(f"W{n}", "reservoir", "manifold", 10000 + 2000 * n) for n in range(7)]
@@ -64,7 +64,7 @@ report = subprocess.run(
     text=True,
     check=True,
 ).stdout
-summary, levels, _, upgrades = (
+counts, summary, levels, _, upgrades = (
     [row.split() for row in section.splitlines()] for section in report.split("\n\n")
 )
 
@@ -72,5 +72,5 @@ assert {number(row[0]): number(row[1]) / 100 for row in levels[1:]} == today, re
 assert number(summary[1][2]) == average(today), report
 assert number(upgrades[1][2]) == average(upgraded) - average(today), report
 
-combinations, groups = number(summary[3][1]), number(summary[4][2])
+combinations, groups = number(counts[0][1]), number(counts[0][4])
 assert combinations == 3**20 and groups < combinations / 100, report
