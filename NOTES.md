@@ -16,3 +16,20 @@
    and its bottlenecks are the bottlenecks of each of them.
 5. The chances are exact: they're what trying every combination would give, and they add up to 100%.
 6. An upgrade gets credit only for extra flow that reaches the export line.
+
+## Other rules
+- A capacity has up to 6 decimal places and is at most 9223372036854.775807. A chance has up to 16
+  decimal places. Anything else is refused, and never rounded.
+- A state with a chance of 0% is ignored. Two states of an item may have the same capacity, and both
+  count toward the number of combinations.
+- Names are case-sensitive and may have spaces. Those of items and junctions can't have a colon. No
+  two items of a platform share a name, and nor do two upgrades.
+- Loops, such as a recycle line, are allowed. An item from a junction to itself is refused.
+- An upgrade may give an item's capacities only once. To take an item out, change it to 0.
+- An item with no route from the reservoir or to the export line gets a warning on standard error,
+  and the report is still printed.
+- An upgrade that lowers the average gets a negative gain. Equal gains share a rank, and stay in the
+  order that they were written.
+- An item that's never a bottleneck is left out of that table.
+- Chances are shown to 4 places and averages to 2, with halves rounded away from 0. A figure that
+  would wrongly look like 0 or 100% is shown with `<` or `>`. Ranking uses the exact figures.
