@@ -1,5 +1,7 @@
 // These tests run the real main on a simulated machine.
 import server/scenarios { CommandResult, run_command, start_command, write_file }
+import ./drafts { Draft }
+import ./model_report
 
 const small: [u8] = embed "../examples/small.platform"
 const north_field: [u8] = embed "../examples/north-field.platform"
@@ -44,6 +46,27 @@ test "the report on the small example, from a file or standard input" with scena
   with_tool(() => {
     expect run_command("small") == CommandResult { stdout: small_report }
     expect run_command("-", input: small) == CommandResult { stdout: small_report }
+  })
+}
+
+// Each section's lines, with one space between their words.
+fn sections_of(report: Str) -> List<List<Text>> {
+  report.split_text("\n\n")
+    .map(section => section.lines().map(line => line.words().list().join(" ")))
+}
+
+test "a drawn description gets the model's report" (draft: Draft) with scenarios {
+  combinations = model_report.combination_count(draft)
+  with_tool(() => {
+    for is_exact in [false, true] {
+      ran = run_command(if is_exact { "--exact -" } else { "-" }, input: draft.text())
+      sections = sections_of(ran.stdout)
+      expect ran.exit_code == 0
+      expect sections[1..] == model_report.sections(draft, is_exact)
+      expect any groups in 1..=combinations {
+        sections[0] == ["Combinations: {combinations}. Groups calculated: {groups}."]
+      }
+    }
   })
 }
 
