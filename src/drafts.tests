@@ -21,13 +21,49 @@ const chances = [5_000_000, 1_000_000, 2_500_000, 1, 5, 0, 1_250_000, 3_333_333,
 pub data Mode { rate: Int, chance: Int }
 pub data Equipment { name: Text, from: Size, to: Size, modes: List<Mode> }
 
-pub data Draft { sample: Sample, scale: Scale }
+pub type Edit = change(item: u8, modes: Modes) | add(Machine)
+pub type Proposal = List<Edit> where 1 <= it.size <= 2
+pub type Proposals = List<Proposal> where it.size <= 5
+
+pub data Draft { sample: Sample, scale: Scale, proposals: Proposals }
+
+// An upgrade's lines, and the equipment that there would be after it.
+pub data Plan { name: Text, lines: Text, items: List<Equipment> }
 
 // A description with no items is refused, so an empty sample gets a pump.
 pub fn Draft.today(self) -> List<Equipment> {
   var machines = @sample.machines()
   if machines.is_empty() { machines.push(Machine { from: 0, to: 1, modes: [(1, 1)] }) }
   List.filled_by(machines.size, at => @equipment("Item {at}", machines[at]))
+}
+
+// Their names run backward, so that the order they're written in isn't that of the alphabet.
+pub fn Draft.plans(self) -> List<Plan> {
+  List.filled_by(@proposals.size, at => @plan("Plan {9 - at}", @proposals[at]))
+}
+
+fn Draft.plan(self, name: Str, edits: Proposal) -> Plan {
+  var items = @today(), lines = "upgrade {name}\n", given = List<Int>()
+  for step in edits {
+    match step {
+      :add(machine) => {
+        added = @equipment("New {items.size}", machine)
+        lines.add("  add {item_text(added)}\n")
+        given.push(items.size)
+        items.push(added)
+      }
+      :change(item, modes) => {
+        // An upgrade that gives an item's capacities twice is refused.
+        at = Int(item) % items.size
+        if given.has(at) { continue }
+        items[at].modes = @modes(modes)
+        lines.add("  change {items[at].name}: {modes_text(items[at].modes)}\n")
+        given.push(at)
+      }
+    }
+  }
+
+  Plan { name, lines, items }
 }
 
 // An item from a junction to itself is refused, so that one leads to the next junction.
@@ -47,7 +83,9 @@ fn Draft.modes(self, drawn: Modes) -> List<Mode> {
   modes
 }
 
-pub fn Draft.text(self) -> Text { @today().map(item => "item {item_text(item)}\n").join("") }
+pub fn Draft.text(self) -> Text {
+  (@today().map(item => "item {item_text(item)}\n") + @plans().map(plan => plan.lines)).join("")
+}
 
 fn item_text(item: Equipment) -> Text {
   junctions = ["reservoir", "export", "manifold", "sea bed", "deck"]

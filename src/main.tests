@@ -55,13 +55,15 @@ fn sections_of(report: Str) -> List<List<Text>> {
     .map(section => section.lines().map(line => line.words().list().join(" ")))
 }
 
-test "a drawn description gets the model's report" (draft: Draft) with scenarios {
+test "a drawn description gets the model's report and warnings" (draft: Draft) with scenarios {
   combinations = model_report.combination_count(draft)
   with_tool(() => {
     for is_exact in [false, true] {
       ran = run_command(if is_exact { "--exact -" } else { "-" }, input: draft.text())
       sections = sections_of(ran.stdout)
       expect ran.exit_code == 0
+      expect ran.stderr
+        == model_report.warnings(draft).map(text => "barrels: warning: {text}\n").join("")
       expect sections[1..] == model_report.sections(draft, is_exact)
       expect any groups in 1..=combinations {
         sections[0] == ["Combinations: {combinations}. Groups calculated: {groups}."]

@@ -1,7 +1,7 @@
 // The report that README.md and NOTES.md ask for, from trying every combination and every cut. It
 // calls nothing of the program's. Its lines have one space between their words.
 import big { Integer }
-import ./drafts { Draft, Equipment, chance_places }
+import ./drafts { Draft, Equipment, Plan, chance_places }
 import ./model { Pipe }
 
 // Every chance is a count of 10^-56, which is exact for up to eight items.
@@ -143,15 +143,60 @@ fn bottleneck_table(items: [Equipment], cases: [Case], full: Int, is_exact: Bool
   lines
 }
 
+fn upgrade_table(plans: [Plan], today: [Case], is_exact: Bool) -> List<Text> {
+  averages = plans.map(plan => weighted_sum(cases_of(plan.items), case => case.flow))
+  gains = averages.map(average => average.sub(weighted_sum(today, case => case.flow)))
+  var lines: List<Text> = ["Rank Upgrade Gain (bbl/d) New average"]
+  for at in largest_first(gains) {
+    rank = 1 + count_above(gains, gains[at])
+    lines.push("{rank} {plans[at].name} {rate(gains[at], is_exact)} {rate(averages[at], is_exact)}")
+  }
+
+  lines
+}
+
 pub fn combination_count(draft: Draft) -> Int { cases_of(draft.today()).size }
 
 // The sections after the line of counts.
 pub fn sections(draft: Draft, is_exact: Bool) -> List<List<Text>> {
   items = draft.today()
   (cases, full) = (cases_of(items), full_production(items))
-  [
+  var all: List<List<Text>> = [
     summary(cases, full, is_exact),
     level_table(cases, is_exact),
     bottleneck_table(items, cases, full, is_exact),
   ]
+
+  if not draft.proposals.is_empty() { all.push(upgrade_table(draft.plans(), cases, is_exact)) }
+  all
+}
+
+// No route needs more steps than there are items.
+fn has_route(items: [Equipment], from: Size, to: Size) -> Bool {
+  var reached: List<Size> = [from]
+  for _ in items {
+    for item in items {
+      if reached.has(item.from) { reached.push_unique(item.to) }
+    }
+  }
+
+  reached.has(to)
+}
+
+fn warning(items: [Equipment], item: Equipment) -> Text? {
+  if not has_route(items, 0, item.from) {
+    return "nothing leads from the reservoir to \"{item.name}\""
+  }
+
+  if has_route(items, item.to, 1) { return none }
+  "nothing leads from \"{item.name}\" to the export line"
+}
+
+pub fn warnings(draft: Draft) -> List<Text> {
+  today = draft.today()
+  today.filter_map(item => warning(today, item)) + draft.plans().flat_map(plan => {
+    plan.items[today.size..]
+      .filter_map(item => warning(plan.items, item))
+      .map(text => "in the upgrade \"{plan.name}\", {text}")
+  })
 }
