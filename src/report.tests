@@ -15,3 +15,50 @@ test "equal gains share a rank" {
   expect text.lines().last_items(3).map(line => line.words().list().join(" "))
     == ["1 B 1.00 6.00", "1 C 1.00 6.00", "3 A -1.00 4.00"]
 }
+
+// The rows of the report's last table, with one space between their words.
+fn last_table(lines: [Str]) -> List<Text> {
+  last = report_on(lines.join("\n")).split_text("\n\n").list().last() else panic("there's a table")
+  last.lines()[1..].map(line => line.words().list().join(" "))
+}
+
+test "gains that only look equal are ranked by their exact figures" {
+  expect last_table([
+    "item P: reservoir -> export: 5",
+    "upgrade A\nchange P: 6",
+    "upgrade B\nchange P: 6.000001 at 0.0000000000000001%, 6 at 99.9999999999999999%",
+    "upgrade C\nchange P: 6.004",
+    "upgrade D\nchange P: 5.999999",
+  ]) == ["1 C 1.00 6.00", "2 B 1.00 6.00", "3 A 1.00 6.00", "4 D 1.00 6.00"]
+}
+
+test "an item that's a bottleneck only at full production is listed" {
+  expect last_table([
+    "item Pump: reservoir -> deck: 9 at 75%, 1 at 25%",
+    "item Line: deck -> export: 5",
+  ]) == ["Line 75.0000% 0.0000%", "Pump 25.0000% 25.0000%"]
+}
+
+test "the smallest shortfall is below full" {
+  expect last_table(["item Pump: reservoir -> export: 5 at 75%, 4.999999 at 25%"])
+    == ["Pump 100.0000% 25.0000%"]
+}
+
+test "bottlenecks that only look equally likely are listed by their exact chances" {
+  expect last_table([
+    "item Pump: reservoir -> deck: 1 at 49.9999999999999999%, 9 at 50.0000000000000001%",
+    "item Line: deck -> export: 5",
+  ]) == ["Line 50.0000% 0.0000%", "Pump 50.0000% 50.0000%"]
+}
+
+test "the figures stay exact when production is more than any one capacity can hold" {
+  most = "9223372036854.775807"
+  text = report_on(
+    "item A: reservoir -> export: {most}\nitem B: reservoir -> export: {most} at 50%, 0 at 50%\n"
+      + "upgrade Overhaul\nchange B: {most}"
+  )
+  words = text.words().list().join(" ")
+  expect words.contains("Full production 18,446,744,073,709.551614 bbl/d")
+  expect words.contains("Average loss 4,611,686,018,427.39 bbl/d")
+  expect words.ends_with("1 Overhaul 4,611,686,018,427.39 18,446,744,073,709.55")
+}
