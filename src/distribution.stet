@@ -1,31 +1,32 @@
 // Adds up the chances of a platform's groups, and answers questions about the result.
-part proofs/distribution
+part proofs/distribution, proofs/sums
 
 import big { Integer }
+import ./combinations { Combination, combinations, total_weight, weighted_flow }
 import ./fraction { Fraction }
 import ./groups { Block, Group, Groups, Outcome, covers_once, has_outcome }
 import ./network { Network, Rate }
 import ./platform { Item, Platform, State, is_combination }
+import ./rules
 
 // An outcome's chance is its weight divided by the total.
 pub type Distribution {
+  pub readonly platform: Platform,
   weights: Map<Outcome, Integer>,
   total: Integer,
   pub readonly group_count: Int,
 }
+  // Each outcome's chance is exactly what trying every combination would give.
+  claim every outcome: Outcome {
+    weight_in(@weights, outcome) == true_weight(@platform, outcome)
+  }
+  claim @total.value() == total_weight(@platform)
 
-// One state of each item. They're independent, so their weights multiply.
-spec data Combination { capacities: List<Rate>, weight: Int }
-
-spec fn combinations(items: [Item]) -> [Combination] {
-  last = items.last() else return [Combination { capacities: [], weight: 1 }]
-  combinations(items[..items.size - 1])
-    .flat_map(earlier => last.states.map(state => earlier.and_then(state)))
-}
-
-spec fn Combination.and_then(self, state: State) -> Combination {
-  Combination { capacities: @capacities + [state.capacity], weight: @weight * state.weight }
-}
+  // It has the outcome of every combination, and no outcome that can't occur.
+  claim every one in combinations(@platform.items) {
+    any outcome in @weights.keys() { has_outcome(@platform.network, one.capacities, outcome) }
+  }
+  claim every _, weight in @weights { weight.value() > 0 }
 
 // The weight that an outcome would get if each combination were tried in turn.
 spec fn true_weight(platform: Platform, outcome: Outcome) -> Int {
@@ -38,12 +39,7 @@ spec fn weight_in(weights: Map<Outcome, Integer>, outcome: Outcome) -> Int {
 }
 
 pub fn Distribution.of(platform: Platform) -> Distribution {
-  // Each outcome's chance is exactly what trying every combination would give.
-  claim every outcome: Outcome {
-    weight_in(result.weights, outcome) == true_weight(platform, outcome)
-  }
-
-  claim result.total.value() == combinations(platform.items).sum(one => one.weight)
+  claim result.platform == platform
 
   var weights = Map<Outcome, Integer>(), group_count = 0
   var groups = Groups.of(platform)
@@ -54,6 +50,10 @@ pub fn Distribution.of(platform: Platform) -> Distribution {
       weight_in(weights, outcome) == weight_of_groups(platform.items, groups.given, outcome)
     }
 
+    invariant every given in groups.given { weights.has(given.outcome) }
+    invariant every _, weight in weights { weight.value() > 0 }
+
+    proof block_has_weight(platform.items, group.block)
     edit weight = weights.get_or_insert(group.outcome, Integer.from_int(0))
     weight = weight.add(block_weight(platform.items, group.block))
     group_count += 1
@@ -67,7 +67,7 @@ pub fn Distribution.of(platform: Platform) -> Distribution {
 
   everything = Block.everything(platform.items)
   proof combinations_are_possible(platform.items)
-  Distribution { weights, total: block_weight(platform.items, everything), group_count }
+  Distribution { platform, weights, total: block_weight(platform.items, everything), group_count }
 }
 
 // Items are independent, so this is the product of what the block allows of each item.
@@ -105,11 +105,19 @@ pub fn Distribution.chance_that(self, holds: fn(Outcome) -> Bool) -> Fraction {
 
 // In millionths of the engineer's unit, as a Rate is.
 pub fn Distribution.average_throughput(self) -> Fraction {
+  // Only what reaches the export line counts toward the average.
+  claim result.numerator.value() == weighted_flow(@platform)
+  claim result.denominator.value() == total_weight(@platform)
+
   var sum = Integer.from_int(0)
   for outcome, weight in @weights {
     sum = sum.add(weight.mul(Integer.from_i128(outcome.throughput)))
   }
 
+  prove sum.value()
+    == @weights.entry_list().sum(entry => entry.value.value() * entry.key.throughput)
+  proof flows_are_throughputs(@platform)
+  proof sum_by_outcome(self, outcome => outcome.throughput, one => one.flow(@platform))
   Fraction { numerator: sum, denominator: @total }
 }
 

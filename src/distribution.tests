@@ -1,7 +1,7 @@
-import ./model { Combination, Machine }
+import ./model { Machine }
 import ./samples { Sample, platform_of }
 
-fn odds_that(all: [Combination], holds: fn(Combination) -> Bool) -> Fraction {
+fn odds_that(all: [model.Combination], holds: fn(model.Combination) -> Bool) -> Fraction {
   Fraction.of(all.filter(holds).sum(each => each.odds), all.sum(each => each.odds))
 }
 

@@ -44,6 +44,20 @@ pub spec fn is_maximum(network: Network, capacities: [Rate], throughput: Int) ->
     }
 }
 
+// The most that can reach the export line. That's never more than all the capacities together.
+pub spec fn max_flow(network: Network, capacities: [Rate]) -> Int {
+  opaque
+
+  most_delivered(network, capacities, capacities.sum())
+}
+
+// The largest amount, up to the limit, that some flow brings to the export line.
+spec fn most_delivered(network: Network, capacities: [Rate], limit: Int) -> Int {
+  if limit <= 0 { return 0 }
+  if any rates: List<Rate> { delivers(network, capacities, rates, limit) } { return limit }
+  most_delivered(network, capacities, limit - 1)
+}
+
 pub spec fn is_cut(network: Network, cut: [Side]) -> Bool {
   cut.size == network.links_at.size
     and cut[reservoir] == :upstream

@@ -7,12 +7,12 @@ spec fn starts_within(capacities: [Rate], block: Block) -> Bool {
     and every item, capacity in capacities { block.allows(item, capacity) }
 }
 
-spec fn Combination.weight_within(self, block: Block) -> Int {
-  if starts_within(@capacities, block) { @weight } else { 0 }
+spec fn weight_if_within(one: Combination, block: Block) -> Int {
+  if starts_within(one.capacities, block) { one.weight } else { 0 }
 }
 
 spec fn weight_within(items: [Item], block: Block) -> Int {
-  combinations(items).sum(one => one.weight_within(block))
+  combinations(items).sum(one => weight_if_within(one, block))
 }
 
 spec fn allowed_weight(states: [State], block: Block, item: Int) -> Int {
@@ -41,8 +41,8 @@ proof fn combinations_are_possible(items: [Item]) {
 
 proof fn one_is_extended(earlier: Combination, states: [State], block: Block) {
   require earlier.capacities.size < block.floor.size
-  claim states.map(state => earlier.and_then(state)).sum(one => one.weight_within(block))
-    == earlier.weight_within(block) * allowed_weight(states, block, earlier.capacities.size)
+  claim states.map(state => earlier.and_then(state)).sum(one => weight_if_within(one, block))
+    == weight_if_within(earlier, block) * allowed_weight(states, block, earlier.capacities.size)
 
   if states.last() is some(last) { one_is_extended(earlier, states[..states.size - 1], block) }
 }
@@ -51,8 +51,8 @@ proof fn all_are_extended(all: [Combination], states: [State], block: Block, ite
   require 0 <= item < block.floor.size, every one in all { one.capacities.size == item }
   claim all
       .flat_map(earlier => states.map(state => earlier.and_then(state)))
-      .sum(one => one.weight_within(block))
-    == all.sum(one => one.weight_within(block)) * allowed_weight(states, block, item)
+      .sum(one => weight_if_within(one, block))
+    == all.sum(one => weight_if_within(one, block)) * allowed_weight(states, block, item)
 
   if all.last() is some(last) {
     all_are_extended(all[..all.size - 1], states, block, item)
@@ -79,21 +79,21 @@ proof fn outcome_is_unique(network: Network, capacities: [Rate], a: Outcome, b: 
 }
 
 // The weight that these groups give to an outcome on account of one combination.
-spec fn Combination.credit(self, groups: [Group], outcome: Outcome) -> Int {
-  groups.sum(group => if group.outcome == outcome { @weight_within(group.block) } else { 0 })
+spec fn credit(one: Combination, groups: [Group], outcome: Outcome) -> Int {
+  groups.sum(group => if group.outcome == outcome { weight_if_within(one, group.block) } else { 0 })
 }
 
 proof fn weight_by_combination(items: [Item], groups: [Group], outcome: Outcome) {
   claim weight_of_groups(items, groups, outcome)
-    == combinations(items).sum(one => one.credit(groups, outcome))
+    == combinations(items).sum(one => credit(one, groups, outcome))
 
   if groups.last() is some(last) {
     earlier = groups[..groups.size - 1]
     weight_by_combination(items, earlier, outcome)
     prove every one in combinations(items) {
-      one.credit(groups, outcome)
-        == one.credit(earlier, outcome)
-          + if last.outcome == outcome { one.weight_within(last.block) } else { 0 }
+      credit(one, groups, outcome)
+        == credit(one, earlier, outcome)
+          + if last.outcome == outcome { weight_if_within(one, last.block) } else { 0 }
     }
   }
 }
@@ -102,7 +102,7 @@ proof fn weight_by_combination(items: [Item], groups: [Group], outcome: Outcome)
 proof fn credit_is_right(platform: Platform, groups: [Group], one: Combination, outcome: Outcome) {
   require every group in groups { group.is_right(platform) }
   require is_combination(platform.items, one.capacities)
-  claim one.credit(groups, outcome)
+  claim credit(one, groups, outcome)
     == if has_outcome(platform.network, one.capacities, outcome) {
       one.weight * groups.count(group => group.block.has(one.capacities))
     } else {
@@ -127,9 +127,28 @@ proof fn groups_give_true_weight(platform: Platform, groups: [Group], outcome: O
   weight_by_combination(platform.items, groups, outcome)
   combinations_are_possible(platform.items)
   prove every one in combinations(platform.items) {
-    one.credit(groups, outcome)
+    credit(one, groups, outcome)
       == if has_outcome(platform.network, one.capacities, outcome) { one.weight } else { 0 }
   } by {
     credit_is_right(platform, groups, one, outcome)
   }
+}
+
+proof fn product_is_positive(items: [Item], block: Block) {
+  require items.size <= block.floor.size
+  require every at, item in items { item.can_run_at(block.floor[at]) }
+  claim product_within(items, block) > 0
+
+  if items.last() is some(last) {
+    product_is_positive(items[..items.size - 1], block)
+    prove allowed_weight(last.states, block, items.size - 1) > 0
+  }
+}
+
+proof fn block_has_weight(items: [Item], block: Block) {
+  require is_combination(items, block.floor)
+  claim weight_within(items, block) > 0
+
+  product_is_positive(items, block)
+  product_is_sum(items, block)
 }

@@ -139,3 +139,33 @@ pub proof fn surplus_after_change(
     at => brought_to(junction, links[at], after[at]),
   )
 }
+
+proof fn maximum_is_found(network: Network, capacities: [Rate], throughput: Int, limit: Int) {
+  require is_maximum(network, capacities, throughput), 0 <= throughput <= limit
+  claim most_delivered(network, capacities, limit) == throughput
+
+  if throughput < limit { maximum_is_found(network, capacities, throughput, limit - 1) }
+}
+
+proof fn delivery_is_limited(network: Network, capacities: [Rate], rates: [Rate]) {
+  require is_flow(network, capacities, rates)
+  claim surplus(network.links, rates, export_line) <= capacities.sum()
+
+  prove surplus(network.links, rates, export_line)
+    <= range_list(0, capacities.size).sum(at => capacities[at])
+}
+
+pub proof fn maximum_is_max_flow(network: Network, capacities: [Rate], throughput: Int) {
+  require is_maximum(network, capacities, throughput)
+  claim max_flow(network, capacities) == throughput and throughput >= 0
+
+  stopped = network.links.map(_ => Rate(0))
+  prove delivers(network, capacities, stopped, 0)
+  prove every rates: List<Rate> {
+    if delivers(network, capacities, rates, throughput) { throughput <= capacities.sum() }
+  } by {
+    delivery_is_limited(network, capacities, rates)
+  }
+
+  maximum_is_found(network, capacities, throughput, capacities.sum())
+}

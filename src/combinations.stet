@@ -1,0 +1,33 @@
+// What trying every combination in turn would give. The claims elsewhere use these definitions, and
+// no code does.
+import ./network { Rate }
+import ./platform { Item, Platform, State }
+import ./rules { max_flow }
+
+// One state of each item. They're independent, so their weights multiply.
+pub spec data Combination { capacities: List<Rate>, weight: Int }
+
+pub spec fn combinations(items: [Item]) -> [Combination] {
+  last = items.last() else return [Combination { capacities: [], weight: 1 }]
+  combinations(items[..items.size - 1])
+    .flat_map(earlier => last.states.map(state => earlier.and_then(state)))
+}
+
+pub spec fn Combination.and_then(self, state: State) -> Combination {
+  Combination { capacities: @capacities + [state.capacity], weight: @weight * state.weight }
+}
+
+// The most that can reach the export line in this combination.
+pub spec fn Combination.flow(self, platform: Platform) -> Int {
+  max_flow(platform.network, @capacities)
+}
+
+// A combination's chance is its weight divided by this.
+pub spec fn total_weight(platform: Platform) -> Int {
+  combinations(platform.items).sum(one => one.weight)
+}
+
+// The average throughput is this divided by the total weight.
+pub spec fn weighted_flow(platform: Platform) -> Int {
+  combinations(platform.items).sum(one => one.weight * one.flow(platform))
+}
