@@ -1,5 +1,6 @@
 // What trying every combination in turn would give. The claims elsewhere use these definitions, and
 // no code does.
+import ./fraction { Fraction }
 import ./network { Rate }
 import ./platform { Item, Platform, State }
 import ./rules { max_flow }
@@ -25,6 +26,20 @@ pub spec fn Combination.flow(self, platform: Platform) -> Int {
 // A combination's chance is its weight divided by this.
 pub spec fn total_weight(platform: Platform) -> Int {
   combinations(platform.items).sum(one => one.weight)
+}
+
+pub spec fn weight_where(platform: Platform, holds: fn(Combination) -> Bool) -> Int {
+  combinations(platform.items).sum(one => if holds(one) { one.weight } else { 0 })
+}
+
+// This is the chance that the platform is in a combination for which the condition holds.
+pub spec fn is_chance(
+  chance: Fraction,
+  platform: Platform,
+  holds: fn(Combination) -> Bool,
+) -> Bool {
+  chance.numerator.value() == weight_where(platform, holds)
+    and chance.denominator.value() == total_weight(platform)
 }
 
 // The average throughput is this divided by the total weight.

@@ -2,7 +2,9 @@
 part proofs/distribution, proofs/sums
 
 import big { Integer }
-import ./combinations { Combination, combinations, total_weight, weighted_flow }
+import ./combinations {
+  Combination, combinations, is_chance, total_weight, weight_where, weighted_flow,
+}
 import ./fraction { Fraction }
 import ./groups { Block, Group, Groups, Outcome, covers_once, has_outcome }
 import ./network { Network, Rate }
@@ -123,16 +125,46 @@ pub fn Distribution.average_throughput(self) -> Fraction {
 
 pub data Level { throughput: i128, chance: Fraction, chance_of_at_least: Fraction }
 
+pub spec fn Level.is_right(self, platform: Platform) -> Bool {
+  is_chance(@chance, platform, one => one.flow(platform) == @throughput)
+    and is_chance(@chance_of_at_least, platform, one => one.flow(platform) >= @throughput)
+}
+
 // Each throughput that can occur, from the highest down.
 pub fn Distribution.levels(self) -> List<Level> {
-  var by_throughput = Map<i128, Integer>()
-  for outcome, weight in @weights {
-    edit sum = by_throughput.get_or_insert(outcome.throughput, Integer.from_int(0))
-    sum = sum.add(weight)
+  claim every level in result {
+    level.is_right(@platform) and level.chance.numerator.value() > 0
+  }
+
+  claim every at in 1..result.size { result[at - 1].throughput > result[at].throughput }
+  claim every one in combinations(@platform.items) {
+    any level in result { level.throughput == one.flow(@platform) }
+  }
+
+  // The chances add up to 100%.
+  claim result.sum(level => level.chance.numerator.value()) == total_weight(@platform)
+
+  by_throughput = @weights_by_throughput()
+  throughputs = by_throughput.keys().sorted().reversed()
+  prove every i in 0..throughputs.size {
+    every j in 0..i { throughputs[j] > throughputs[i] }
+  }
+
+  prove every one in combinations(@platform.items) {
+    any throughput in throughputs { throughput == one.flow(@platform) }
   }
 
   var levels = List<Level>(), at_least = Integer.from_int(0)
-  for throughput in reverse by_throughput.keys().sorted() {
+  for at, throughput in throughputs {
+    invariant levels.size == at and every i, level in levels { level.throughput == throughputs[i] }
+    invariant every level in levels {
+      level.is_right(@platform) and level.chance.numerator.value() > 0
+    }
+
+    invariant at_least.value() == levels.sum(level => level.chance.numerator.value())
+    invariant at_least.value() == weight_of_levels(@platform, throughputs, at)
+
+    proof next_level_adds_its_weight(@platform, throughputs, at)
     at_least = at_least.add(by_throughput[throughput])
     levels.push(Level {
       throughput,
@@ -141,5 +173,49 @@ pub fn Distribution.levels(self) -> List<Level> {
     })
   }
 
+  proof levels_have_all_weight(@platform, throughputs)
   levels
+}
+
+fn Distribution.weights_by_throughput(self) -> Map<i128, Integer> {
+  claim every throughput, weight in result {
+    weight.value() > 0
+      and weight.value() == weight_where(@platform, one => one.flow(@platform) == throughput)
+  }
+
+  claim every one in combinations(@platform.items) {
+    any throughput in result.keys() { throughput == one.flow(@platform) }
+  }
+
+  var sums = Map<i128, Integer>()
+  spec entries = @weights.entry_list()
+  spec var done = 0
+  for outcome, weight in @weights {
+    invariant done + _rest.size() == entries.size and done >= 0
+    invariant every throughput: i128 {
+      (if sums.get(throughput) is some(sum) { sum.value() } else { 0 })
+        == weight_at(entries[..done], throughput)
+    }
+
+    invariant every _, sum in sums { sum.value() > 0 }
+    invariant every entry in entries[..done] { sums.has(entry.key.throughput) }
+
+    edit sum = sums.get_or_insert(outcome.throughput, Integer.from_int(0))
+    sum = sum.add(weight)
+    spec done += 1
+  }
+
+  proof flows_are_throughputs(@platform)
+  prove every throughput: i128 {
+    weight_at(entries, throughput)
+      == weight_where(@platform, one => one.flow(@platform) == throughput)
+  } by {
+    weight_by_outcome(
+      self,
+      outcome => outcome.throughput == throughput,
+      one => one.flow(@platform) == throughput,
+    )
+  }
+
+  sums
 }

@@ -91,4 +91,78 @@ proof fn sum_by_outcome(
     outcome => true_weight(found.platform, outcome) * of_outcome(outcome),
     one => one.weight * of_combination(one),
   )
+
+  entries = found.weights.entry_list()
+  prove every entry in entries {
+    entry.value.value() == true_weight(found.platform, entry.key)
+  }
+
+  sum_same(
+    entries,
+    entry => entry.value.value() * of_outcome(entry.key),
+    entry => true_weight(found.platform, entry.key) * of_outcome(entry.key),
+  )
+  prove outcomes == entries.map(entry => entry.key)
+  prove entries.sum(entry => true_weight(found.platform, entry.key) * of_outcome(entry.key))
+    == outcomes.sum(outcome => true_weight(found.platform, outcome) * of_outcome(outcome))
+}
+
+// The same goes for the chance that something holds.
+proof fn weight_by_outcome(
+  found: Distribution,
+  of_outcome: fn(Outcome) -> Bool,
+  of_combination: fn(Combination) -> Bool,
+) {
+  require every one in combinations(found.platform.items) {
+    every outcome: Outcome {
+      if has_outcome(found.platform.network, one.capacities, outcome) {
+        of_outcome(outcome) == of_combination(one)
+      }
+    }
+  }
+
+  claim found.weights.entry_list()
+      .sum(entry => if of_outcome(entry.key) { entry.value.value() } else { 0 })
+    == weight_where(found.platform, of_combination)
+
+  sum_by_outcome(found, outcome => Int(of_outcome(outcome)), one => Int(of_combination(one)))
+}
+
+spec fn weight_at(entries: [MapEntry<Outcome, Integer>], throughput: Int) -> Int {
+  entries.sum(entry => if entry.key.throughput == throughput { entry.value.value() } else { 0 })
+}
+
+// The throughputs run from the highest down, and each combination has one of them.
+spec fn are_levels(platform: Platform, throughputs: [i128]) -> Bool {
+  (every i in 0..throughputs.size {
+    every j in 0..i { throughputs[j] > throughputs[i] }
+  })
+    and every one in combinations(platform.items) {
+      any throughput in throughputs { throughput == one.flow(platform) }
+    }
+}
+
+// The weight of the combinations at the first `count` levels.
+spec fn weight_of_levels(platform: Platform, throughputs: [i128], count: Int) -> Int {
+  if throughputs.get(count - 1) is some(lowest) {
+    weight_where(platform, one => one.flow(platform) >= lowest)
+  } else {
+    0
+  }
+}
+
+proof fn next_level_adds_its_weight(platform: Platform, throughputs: [i128], at: Int) {
+  require are_levels(platform, throughputs), 0 <= at < throughputs.size
+  claim weight_of_levels(platform, throughputs, at + 1)
+    == weight_of_levels(platform, throughputs, at)
+      + weight_where(platform, one => one.flow(platform) == throughputs[at])
+
+  prove every one in combinations(platform.items) {
+    (one.flow(platform) > throughputs[at]) == (at > 0 and one.flow(platform) >= throughputs[at - 1])
+  }
+}
+
+proof fn levels_have_all_weight(platform: Platform, throughputs: [i128]) {
+  require are_levels(platform, throughputs)
+  claim weight_of_levels(platform, throughputs, throughputs.size) == total_weight(platform)
 }
