@@ -8,8 +8,8 @@ import ./combinations {
 import ./fraction { Fraction }
 import ./groups { Block, Group, Groups, Outcome, covers_once, has_outcome }
 import ./network { Network, Rate }
-import ./platform { Item, Platform, State, is_combination }
-import ./rules
+import ./platform { Item, Platform, State, is_best, is_combination }
+import ./rules { max_flow }
 
 // An outcome's chance is its weight divided by the total.
 pub type Distribution {
@@ -121,6 +121,35 @@ pub fn Distribution.average_throughput(self) -> Fraction {
   proof flows_are_throughputs(@platform)
   proof sum_by_outcome(self, outcome => outcome.throughput, one => one.flow(@platform))
   Fraction { numerator: sum, denominator: @total }
+}
+
+// What flows with every item at its best.
+pub fn Distribution.full_production(self) -> i128 {
+  claim every capacities: List<Rate> {
+    if is_best(@platform.items, capacities) { result == max_flow(@platform.network, capacities) }
+  }
+
+  // No combination does better, so no loss is ever negative.
+  claim every one in combinations(@platform.items) { one.flow(@platform) <= result }
+
+  var full: i128 = 0
+  for outcome, _ in @weights { full = max(full, outcome.throughput) }
+  prove every outcome, _ in @weights { outcome.throughput <= full }
+  prove full == 0 or any outcome in @weights.keys() { outcome.throughput == full }
+  proof highest_is_at_best(self, full)
+  full
+}
+
+// How far the average falls short of full production.
+pub fn Distribution.average_loss(self) -> Fraction {
+  claim result.numerator.value()
+    == @full_production() * total_weight(@platform) - weighted_flow(@platform)
+  claim result.denominator.value() == total_weight(@platform)
+
+  Fraction {
+    numerator: Integer.from_i128(@full_production()),
+    denominator: Integer.from_int(1),
+  }.minus(@average_throughput())
 }
 
 pub data Level { throughput: i128, chance: Fraction, chance_of_at_least: Fraction }

@@ -16,6 +16,11 @@ pub fn Fraction.compare(self, other: Fraction) -> Int { @minus(other).sign() }
 pub fn Fraction.sign(self) -> Int { @numerator.sign() }
 
 pub fn Fraction.minus(self, other: Fraction) -> Fraction {
+  claim result.numerator.value()
+    == @numerator.value() * other.denominator.value()
+      - other.numerator.value() * @denominator.value()
+  claim result.denominator.value() == @denominator.value() * other.denominator.value()
+
   Fraction {
     numerator: @numerator.mul(other.denominator).sub(other.numerator.mul(@denominator)),
     denominator: @denominator.mul(other.denominator),

@@ -47,6 +47,13 @@ pub spec fn is_combination(items: [Item], capacities: [Rate]) -> Bool {
   capacities.size == items.size and every at, item in items { item.can_run_at(capacities[at]) }
 }
 
+// Every item is at its best.
+pub spec fn is_best(items: [Item], capacities: [Rate]) -> Bool {
+  is_combination(items, capacities) and every at, item in items {
+    every state in item.states { state.capacity <= capacities[at] }
+  }
+}
+
 pub fn Platform.new() -> Platform { Platform { network: Network.new(), items: [] } }
 
 pub fn Platform.add(edit self, link: Link, take item: Item) {

@@ -11,11 +11,10 @@ import ./upgrades { Assessment }
 
 pub fn report(description: Description, precision: Precision) -> Text {
   today = Distribution.of(description.platform)
-  levels = today.levels()
-  full = levels[0].throughput
+  full = today.full_production()
   var sections: List<Text> = [
     summary(description, today, full, precision),
-    level_table(levels, description.unit, precision),
+    level_table(today.levels(), description.unit, precision),
     bottleneck_table(description.platform, today, full, precision),
   ]
 
@@ -33,13 +32,10 @@ fn summary(
   full: i128,
   precision: Precision,
 ) -> Text {
-  average = today.average_throughput()
-  lost =
-    Fraction { numerator: Integer.from_i128(full), denominator: Integer.from_int(1) }.minus(average)
   rows: List<List<Text>> = [
     ["Full production", level_text(full), description.unit],
-    ["Average production", average_text(average, precision), description.unit],
-    ["Average loss", average_text(lost, precision), description.unit],
+    ["Average production", average_text(today.average_throughput(), precision), description.unit],
+    ["Average loss", average_text(today.average_loss(), precision), description.unit],
   ]
 
   combinations = combination_count(description.platform).decimal().with_commas()

@@ -48,11 +48,15 @@ pub spec fn is_maximum(network: Network, capacities: [Rate], throughput: Int) ->
 pub spec fn max_flow(network: Network, capacities: [Rate]) -> Int {
   opaque
 
+  claim result >= 0
+
   most_delivered(network, capacities, capacities.sum())
 }
 
 // The largest amount, up to the limit, that some flow brings to the export line.
 spec fn most_delivered(network: Network, capacities: [Rate], limit: Int) -> Int {
+  claim result >= 0
+
   if limit <= 0 { return 0 }
   if any rates: List<Rate> { delivers(network, capacities, rates, limit) } { return limit }
   most_delivered(network, capacities, limit - 1)

@@ -39,6 +39,22 @@ proof fn combinations_are_possible(items: [Item]) {
   if items.size > 0 { combinations_are_possible(items[..items.size - 1]) }
 }
 
+proof fn combination_is_listed(items: [Item], capacities: [Rate]) {
+  require is_combination(items, capacities)
+  claim any one in combinations(items) { one.capacities == capacities }
+
+  if items.last() is some(last) {
+    count = items.size - 1
+    combination_is_listed(items[..count], capacities[..count])
+    if combinations(items[..count]).first_where(one => one.capacities == capacities[..count])
+          is some(earlier)
+        and last.states.first_where(state => state.capacity == capacities[count]) is some(state) {
+      prove combinations(items).has(earlier.and_then(state))
+      prove earlier.and_then(state).capacities == capacities
+    }
+  }
+}
+
 proof fn one_is_extended(earlier: Combination, states: [State], block: Block) {
   require earlier.capacities.size < block.floor.size
   claim states.map(state => earlier.and_then(state)).sum(one => weight_if_within(one, block))

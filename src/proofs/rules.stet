@@ -169,3 +169,20 @@ pub proof fn maximum_is_max_flow(network: Network, capacities: [Rate], throughpu
 
   maximum_is_found(network, capacities, throughput, capacities.sum())
 }
+
+// More capacity never lowers the flow, since the same rates still fit.
+pub proof fn more_capacity_never_hurts(
+  network: Network,
+  less: [Rate],
+  more: [Rate],
+  low: Int,
+  high: Int,
+) {
+  require is_maximum(network, less, low), is_maximum(network, more, high)
+  require less.size == more.size, every at in 0..less.size { less[at] <= more[at] }
+  claim low <= high
+
+  prove every rates: List<Rate> {
+    if delivers(network, less, rates, low) { delivers(network, more, rates, low) }
+  }
+}

@@ -166,3 +166,46 @@ proof fn levels_have_all_weight(platform: Platform, throughputs: [i128]) {
   require are_levels(platform, throughputs)
   claim weight_of_levels(platform, throughputs, throughputs.size) == total_weight(platform)
 }
+
+proof fn none_beats_best(found: Distribution, best: [Rate], outcome: Outcome) {
+  require is_best(found.platform.items, best), found.weights.has(outcome)
+  claim outcome.throughput <= max_flow(found.platform.network, best)
+
+  (network, items) = (found.platform.network, found.platform.items)
+  combinations_are_possible(items)
+  combination_is_listed(items, best)
+  flows_are_throughputs(found.platform)
+  prove true_weight(found.platform, outcome) > 0
+  prove any one in combinations(items) { has_outcome(network, one.capacities, outcome) }
+  prove any at_best in found.weights.keys() { has_outcome(network, best, at_best) }
+  if combinations(items).first_where(one => has_outcome(network, one.capacities, outcome))
+        is some(one)
+      and found.weights.keys().first_where(at_best => has_outcome(network, best, at_best))
+        is some(at_best) {
+    rules.more_capacity_never_hurts(
+      network, one.capacities, best, outcome.throughput, at_best.throughput,
+    )
+    rules.maximum_is_max_flow(network, best, at_best.throughput)
+  }
+}
+
+proof fn highest_is_at_best(found: Distribution, highest: Int) {
+  require every outcome, _ in found.weights { outcome.throughput <= highest }
+  require highest == 0 or any outcome in found.weights.keys() { outcome.throughput == highest }
+  claim every one in combinations(found.platform.items) { one.flow(found.platform) <= highest } by {
+    flows_are_throughputs(found.platform)
+  }
+
+  claim every best: List<Rate> {
+    if is_best(found.platform.items, best) { highest == max_flow(found.platform.network, best) }
+  } by {
+    combination_is_listed(found.platform.items, best)
+    flows_are_throughputs(found.platform)
+    prove max_flow(found.platform.network, best) <= highest
+    prove every outcome in found.weights.keys() {
+      outcome.throughput <= max_flow(found.platform.network, best)
+    } by {
+      none_beats_best(found, best, outcome)
+    }
+  }
+}
