@@ -10,8 +10,36 @@ pub fn Fraction.of(numerator: Int, denominator: Int) -> Fraction {
   Fraction { numerator: Integer.from_int(numerator), denominator: Integer.from_int(denominator) }
 }
 
+pub spec fn Fraction.is_above(self, other: Fraction) -> Bool {
+  @numerator.value() * other.denominator.value() > other.numerator.value() * @denominator.value()
+}
+
+proof fn Fraction.has_positive_denominator(self) {
+  claim @denominator.value() > 0
+
+  @denominator.equals_by_value(Integer { negative: false, magnitude: big.Nat { limbs: [] } })
+}
+
+// Fractions are in one order, however they're written, so they can be sorted and ranked.
+pub proof fn order_is_consistent(a: Fraction, b: Fraction, c: Fraction) {
+  claim if a.is_above(c) { a.is_above(b) or b.is_above(c) }
+
+  (an, bn, cn) = (a.numerator.value(), b.numerator.value(), c.numerator.value())
+  (ad, bd, cd) = (a.denominator.value(), b.denominator.value(), c.denominator.value())
+  a.has_positive_denominator()
+  b.has_positive_denominator()
+  c.has_positive_denominator()
+  scaling_keeps_order(an * bd, bn * ad, cd)
+  scaling_keeps_order(bn * cd, cn * bd, ad)
+  scaling_keeps_order(an * cd, cn * ad, bd)
+}
+
 // -1, 0 or 1, as this is less than, equal to or greater than the other.
-pub fn Fraction.compare(self, other: Fraction) -> Int { @minus(other).sign() }
+pub fn Fraction.compare(self, other: Fraction) -> Int {
+  claim result == if @is_above(other) { 1 } else if other.is_above(self) { -1 } else { 0 }
+
+  @minus(other).sign()
+}
 
 pub fn Fraction.sign(self) -> Int { @numerator.sign() }
 

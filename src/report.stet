@@ -19,7 +19,7 @@ pub fn report(description: Description, precision: Precision) -> Text {
   ]
 
   if not description.upgrades.is_empty() {
-    ranked = upgrades.rank(description.upgrades, today.average_throughput())
+    ranked = upgrades.rank(description.upgrades, today)
     sections.push(upgrade_table(ranked, description.unit, precision))
   }
 

@@ -5,7 +5,7 @@ import ./samples { Sample, platform_of }
 // Each upgrade's name and its gain in whole units, in the order of their ranks.
 fn gains(text: Str) -> List<Text> {
   found = description.parse(text)
-  ranked = rank(found.upgrades, Distribution.of(found.platform).average_throughput())
+  ranked = rank(found.upgrades, Distribution.of(found.platform))
   ranked.map(one => "{one.name} {one.gain.times(Fraction.of(1, 1_000_000)).to_fixed(2)}")
 }
 
@@ -55,7 +55,7 @@ test "a new item's gain is the model's, and is between 0 and its own capacity" (
   before = sample.machines()
   after = before + [added]
   upgrade = Upgrade { name: "U", platform: platform_of(after) }
-  gain = rank([upgrade], Distribution.of(platform_of(before)).average_throughput())[0].gain
+  gain = rank([upgrade], Distribution.of(platform_of(before)))[0].gain
   expect gain.compare(model_average(after).minus(model_average(before))) == 0
 
   alone = model_average([Machine { ..added, from: 0, to: 1 }])

@@ -1,0 +1,10 @@
+type Sixths = Int where -6 <= it <= 6
+
+test "the order is that of a stable sort, however the fractions are written" (
+  drawn: List<(Sixths, u8)>,
+) {
+  figures =
+    drawn.map(((sixths, factor)) => Fraction.of(sixths * (Int(factor) + 1), 6 * (Int(factor) + 1)))
+  positions = List.filled_by(drawn.size, at => Size(at))
+  expect largest_first(figures) == positions.sorted_by(at => -drawn[at].0)
+}
