@@ -1,4 +1,6 @@
-// Puts exact figures in order.
+// Puts exact figures in order, and ranks them.
+part proofs/ranking
+
 import ./fraction { Fraction }
 
 // A larger figure comes first, however slightly larger it is. Equal ones stay in their own order.
@@ -38,4 +40,31 @@ pub fn largest_first(figures: [Fraction]) -> List<Size> {
   }
 
   order
+}
+
+pub spec fn is_descending(figures: [Fraction]) -> Bool {
+  every at in 1..figures.size { not figures[at].is_above(figures[at - 1]) }
+}
+
+// Equal figures share a rank, and no others do.
+pub fn ranks_of(figures: [Fraction]) -> List<Int> {
+  proved require is_descending(figures)
+  claim result.size == figures.size
+  claim every at, rank in result {
+    rank == 1 + figures.count(other => other.is_above(figures[at]))
+  }
+
+  var ranks = List<Int>()
+  for next, figure in figures {
+    invariant ranks.size == next
+    invariant every at, rank in ranks {
+      rank == 1 + figures.count(other => other.is_above(figures[at]))
+    }
+
+    proof count_above(figures, next)
+    is_tied = next > 0 and figure.compare(figures[next - 1]) == 0
+    ranks.push(if is_tied { ranks[next - 1] } else { next + 1 })
+  }
+
+  ranks
 }

@@ -107,12 +107,10 @@ fn bottleneck_table(
 }
 
 fn upgrade_table(ranked: [Assessment], unit: Str, precision: Precision) -> Text {
-  var rows: List<List<Text>> = [["Rank", "Upgrade", "Gain ({unit})", "New average"]], rank = 1
-  for at, upgrade in ranked {
-    // Equal gains share a rank.
-    if at > 0 and upgrade.gain.compare(ranked[at - 1].gain) != 0 { rank = at + 1 }
+  var rows: List<List<Text>> = [["Rank", "Upgrade", "Gain ({unit})", "New average"]]
+  for upgrade in ranked {
     rows.push([
-      "{rank}",
+      "{upgrade.rank}",
       upgrade.name,
       average_text(upgrade.gain, precision),
       average_text(upgrade.average, precision),

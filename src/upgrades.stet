@@ -4,12 +4,12 @@ import ./combinations { total_weight, weighted_flow }
 import ./distribution { Distribution }
 import ./fraction { Fraction }
 import ./platform { Platform, Upgrade }
-import ./ranking { comes_before, largest_first }
+import ./ranking { comes_before, largest_first, ranks_of }
 
 // `position` is the upgrade's place in the description, and `average` is the average throughput
 // after it. `gain` is negative if that's lower than today's, as it may be with a larger pump that
 // fails more often.
-pub data Assessment { position: Size, name: Text, average: Fraction, gain: Fraction }
+pub data Assessment { rank: Int, position: Size, name: Text, average: Fraction, gain: Fraction }
 
 // The gain is the change in the average of the most that can reach the export line.
 pub spec fn Assessment.is_right(self, today: Platform, upgrades: [Upgrade]) -> Bool {
@@ -38,21 +38,45 @@ pub fn rank(upgrades: [Upgrade], today: Distribution) -> List<Assessment> {
     comes_before(result[at - 1].gain, result[at - 1].position, result[at].gain, result[at].position)
   }
 
-  assessed = parallel.filled_by(upgrades.size, position => assess(upgrades, position, today))
-  prove every at, one in assessed {
-    one.position == at and one.is_right(today.platform, upgrades)
+  // A rank is one more than the number of upgrades that gain more, by the exact figures.
+  claim every one in result {
+    one.rank == 1 + result.count(other => other.gain.is_above(one.gain))
   }
 
-  largest_first(assessed.map(one => one.gain)).map(position => assessed[position])
-}
+  // The whole platform is worked out again, so capacity that's stuck behind another item earns
+  // nothing.
+  averages = parallel.filled_by(
+    upgrades.size,
+    at => Distribution.of(upgrades[at].platform).average_throughput(),
+  )
+  average_today = today.average_throughput()
+  gains = averages.map(average => average.minus(average_today))
+  order = largest_first(gains)
+  sorted_gains = order.map(position => gains[position])
+  ranks = ranks_of(sorted_gains)
+  var ranked = List<Assessment>()
+  for at, position in order {
+    invariant ranked.size == at
+    invariant every i, one in ranked {
+      one.rank == ranks[i] and one.position == order[i] and one.gain == gains[order[i]]
+    }
 
-// The whole platform is worked out again, so capacity that's stuck behind another item earns
-// nothing.
-fn assess(upgrades: [Upgrade], position: Size, today: Distribution) -> Assessment {
-  claim result.position == position and result.is_right(today.platform, upgrades)
+    invariant every one in ranked { one.is_right(today.platform, upgrades) }
 
-  upgrade = upgrades[position]
-  average = Distribution.of(upgrade.platform).average_throughput()
-  gain = average.minus(today.average_throughput())
-  Assessment { position, name: upgrade.name, average, gain }
+    ranked.push(Assessment {
+      rank: ranks[at],
+      position,
+      name: upgrades[position].name,
+      average: averages[position],
+      gain: gains[position],
+    })
+  }
+
+  prove ranked.map(one => one.gain) == sorted_gains
+  prove every at, one in ranked {
+    ranked.count(other => other.gain.is_above(one.gain))
+      == sorted_gains.count(other => other.is_above(sorted_gains[at]))
+  }
+
+  ranked
 }
