@@ -3,7 +3,7 @@
 import ./fraction { Fraction }
 import ./network { Rate }
 import ./platform { Item, Platform, State }
-import ./rules { max_flow }
+import ./rules { is_bottleneck, max_flow }
 
 // One state of each item. They're independent, so their weights multiply.
 pub spec data Combination { capacities: List<Rate>, weight: Int }
@@ -21,6 +21,13 @@ pub spec fn Combination.and_then(self, state: State) -> Combination {
 // The most that can reach the export line in this combination.
 pub spec fn Combination.flow(self, platform: Platform) -> Int {
   max_flow(platform.network, @capacities)
+}
+
+// This item is a bottleneck in this combination.
+pub spec fn Combination.is_held_back_by(self, platform: Platform, item: Int) -> Bool {
+  @capacities.size == platform.network.links.size
+    and platform.network.links.get(item) is some(link)
+    and is_bottleneck(platform.network, @capacities, @flow(platform), link)
 }
 
 // A combination's chance is its weight divided by this.

@@ -96,7 +96,14 @@ fn block_weight(items: [Item], block: Block) -> Integer {
   product.mul_int(gathered)
 }
 
+pub spec fn Distribution.weight_that(self, holds: fn(Outcome) -> Bool) -> Int {
+  @weights.entry_list().sum(entry => if holds(entry.key) { entry.value.value() } else { 0 })
+}
+
 pub fn Distribution.chance_that(self, holds: fn(Outcome) -> Bool) -> Fraction {
+  claim result.numerator.value() == @weight_that(holds)
+  claim result.denominator.value() == total_weight(@platform)
+
   var sum = Integer.from_int(0)
   for outcome, weight in @weights {
     if holds(outcome) { sum = sum.add(weight) }

@@ -1,21 +1,19 @@
 // Lays out the results for a terminal.
 import big { Integer }
 import unicode
+import ./bottlenecks { usual_bottlenecks }
 import ./description { Description }
 import ./distribution { Distribution, Level }
 import ./figures { Precision, average_text, chance_text, level_text }
-import ./fraction { Fraction }
-import ./groups { Outcome }
 import ./platform { Platform }
 import ./upgrades { Assessment }
 
 pub fn report(description: Description, precision: Precision) -> Text {
   today = Distribution.of(description.platform)
-  full = today.full_production()
   var sections: List<Text> = [
-    summary(description, today, full, precision),
+    summary(today, description.unit, precision),
     level_table(today.levels(), description.unit, precision),
-    bottleneck_table(description.platform, today, full, precision),
+    bottleneck_table(today, precision),
   ]
 
   if not description.upgrades.is_empty() {
@@ -26,19 +24,14 @@ pub fn report(description: Description, precision: Precision) -> Text {
   sections.join("\n")
 }
 
-fn summary(
-  description: Description,
-  today: Distribution,
-  full: i128,
-  precision: Precision,
-) -> Text {
+fn summary(today: Distribution, unit: Str, precision: Precision) -> Text {
   rows: List<List<Text>> = [
-    ["Full production", level_text(full), description.unit],
-    ["Average production", average_text(today.average_throughput(), precision), description.unit],
-    ["Average loss", average_text(today.average_loss(), precision), description.unit],
+    ["Full production", level_text(today.full_production()), unit],
+    ["Average production", average_text(today.average_throughput(), precision), unit],
+    ["Average loss", average_text(today.average_loss(), precision), unit],
   ]
 
-  combinations = combination_count(description.platform).decimal().with_commas()
+  combinations = combination_count(today.platform).decimal().with_commas()
   "Combinations: {combinations}. Groups calculated: {today.group_count.with_commas()}.\n\n"
     + unicode.format_table(rows, [:left, :right])
 }
@@ -62,42 +55,11 @@ fn level_table(levels: [Level], unit: Str, precision: Precision) -> Text {
   unicode.format_table(rows, [:right, :right, :right])
 }
 
-data Bottleneck { name: Text, chance: Fraction, chance_below_full: Fraction }
-
-fn Bottleneck.of(
-  name: Str,
-  today: Distribution,
-  full: i128,
-  holds: fn(Outcome) -> Bool,
-) -> Bottleneck {
-  Bottleneck {
-    name,
-    chance: today.chance_that(holds),
-    chance_below_full: today.chance_that(outcome => outcome.throughput < full and holds(outcome)),
-  }
-}
-
-fn bottleneck_table(
-  platform: Platform,
-  today: Distribution,
-  full: i128,
-  precision: Precision,
-) -> Text {
-  var bottlenecks = List<Bottleneck>()
-  for at, item in platform.items {
-    bottlenecks.push(Bottleneck.of(item.name, today, full, outcome => outcome.is_bottleneck[at]))
-  }
-
-  bottlenecks.sort_with((a, b) => a.chance.compare(b.chance) > 0)
-  bottlenecks.push(
-    Bottleneck.of("(no single item)", today, full, outcome => not outcome.is_bottleneck.has(true))
-  )
-
+fn bottleneck_table(today: Distribution, precision: Precision) -> Text {
   var rows: List<List<Text>> = [["Bottleneck", "Chance", "And below full"]]
-  for bottleneck in bottlenecks {
-    if bottleneck.chance.sign() == 0 { continue }
+  for bottleneck in usual_bottlenecks(today) {
     rows.push([
-      bottleneck.name,
+      if bottleneck.item is some(at) { today.platform.items[at].name } else { "(no single item)" },
       chance_text(bottleneck.chance, precision),
       chance_text(bottleneck.chance_below_full, precision),
     ])

@@ -1,7 +1,7 @@
 // Why a sum over a distribution's outcomes is the same as one over its platform's combinations.
 part of distribution
 
-proof fn flows_are_throughputs(platform: Platform) {
+pub proof fn flows_are_throughputs(platform: Platform) {
   claim every one in combinations(platform.items) {
     every outcome: Outcome {
       if has_outcome(platform.network, one.capacities, outcome) {
@@ -108,7 +108,7 @@ proof fn sum_by_outcome(
 }
 
 // The same goes for the chance that something holds.
-proof fn weight_by_outcome(
+pub proof fn weight_by_outcome(
   found: Distribution,
   of_outcome: fn(Outcome) -> Bool,
   of_combination: fn(Combination) -> Bool,
@@ -121,9 +121,7 @@ proof fn weight_by_outcome(
     }
   }
 
-  claim found.weights.entry_list()
-      .sum(entry => if of_outcome(entry.key) { entry.value.value() } else { 0 })
-    == weight_where(found.platform, of_combination)
+  claim found.weight_that(of_outcome) == weight_where(found.platform, of_combination)
 
   sum_by_outcome(found, outcome => Int(of_outcome(outcome)), one => Int(of_combination(one)))
 }
