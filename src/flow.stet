@@ -3,8 +3,8 @@ part proofs/flow
 
 import ./network { Link, Network, Rate, Side, export_line, reservoir }
 import ./rules {
-  brought_to, delivers, is_bottleneck, is_cut, is_full, is_maximum, leads_over, spare_over, surplus,
-  width,
+  brought_to, delivers, fills_a_cut, is_bottleneck, is_cut, is_full, is_maximum, leads_over,
+  spare_over, surplus, width,
 }
 
 // The rate through each link, and the total that reaches the export line.

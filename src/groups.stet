@@ -5,9 +5,9 @@
 // on a cut is fixed where it is, and the combinations in which it's better are set aside, to be
 // divided in the same way.
 import ./flow { Flow, NarrowestCuts, maximize }
-import ./network { Network, Rate, crosses }
+import ./network { Network, Rate, Side, crosses }
 import ./platform { Item, Platform, is_combination }
-import ./rules { delivers, is_bottleneck, is_maximum, leads_over }
+import ./rules { delivers, fills_a_cut, is_bottleneck, is_cut, is_maximum, leads_over, width }
 
 // The combinations in which each item is at its floor or, if it isn't fixed, anywhere above that.
 pub data Block { floor: List<Rate>, is_fixed: List<Bool> } where floor.size == is_fixed.size
@@ -41,9 +41,43 @@ pub spec fn has_outcome(network: Network, capacities: [Rate], outcome: Outcome) 
   capacities.size == network.links.size
     and outcome.is_bottleneck.size == network.links.size
     and is_maximum(network, capacities, outcome.throughput)
+    and fills_a_cut(network, capacities, outcome.throughput)
     and every at, link in network.links {
       outcome.is_bottleneck[at] == is_bottleneck(network, capacities, outcome.throughput, link)
     }
+}
+
+// More capacity in one item alone raises production if that item is a bottleneck, and otherwise
+// does nothing, however much is added. Production never rises by more than what was added.
+pub proof fn only_a_bottleneck_repays_capacity(
+  network: Network,
+  capacities: [Rate],
+  item: Size,
+  raised: Rate,
+  before: Outcome,
+  after: Outcome,
+) {
+  require item < capacities.size, raised > capacities[item]
+  require has_outcome(network, capacities, before)
+  require has_outcome(network, capacities.with_item_at(item, raised), after)
+  claim before.is_bottleneck[item] == (after.throughput > before.throughput)
+  claim 0 <= after.throughput - before.throughput <= raised - capacities[item]
+
+  more = capacities.with_item_at(item, raised)
+  rules.more_capacity_never_hurts(network, capacities, more, before.throughput, after.throughput)
+  prove every cut: List<Side> {
+    if is_cut(network, cut) {
+      before.throughput <= width(network.links, capacities, cut)
+        and after.throughput <= width(network.links, more, cut)
+        and width(network.links, more, cut)
+          == width(network.links, capacities, cut)
+            + if leads_over(network.links[item], cut) { raised - capacities[item] } else { 0 }
+    }
+  } by {
+    rules.cut_limits_maximum(network, capacities, before.throughput, cut)
+    rules.cut_limits_maximum(network, more, after.throughput, cut)
+    rules.width_after_change(network.links, capacities, item, raised, cut)
+  }
 }
 
 pub data Group { block: Block, outcome: Outcome }

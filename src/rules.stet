@@ -83,6 +83,15 @@ pub spec fn width(links: [Link], capacities: [Rate], cut: [Side]) -> Int {
     .sum(at => if leads_over(links[at], cut) { Int(capacities[at]) } else { 0 })
 }
 
+// Some cut is just wide enough for this throughput.
+pub spec fn fills_a_cut(network: Network, capacities: [Rate], throughput: Int) -> Bool {
+  require capacities.size == network.links.size
+
+  any cut: List<Side> {
+    is_cut(network, cut) and width(network.links, capacities, cut) == throughput
+  }
+}
+
 // Every cut that holds the flow down to `throughput` passes through this link.
 pub spec fn is_bottleneck(
   network: Network,

@@ -88,6 +88,7 @@ pub proof fn cuts_decide(
   }
 
   claim is_maximum(network, raised, flow.throughput)
+  claim fills_a_cut(network, raised, flow.throughput)
   claim every link in network.links {
     is_bottleneck(network, raised, flow.throughput, link)
       == (leads_over(link, cuts.first) and leads_over(link, cuts.last))

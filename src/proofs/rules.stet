@@ -186,3 +186,43 @@ pub proof fn more_capacity_never_hurts(
     if delivers(network, less, rates, low) { delivers(network, more, rates, low) }
   }
 }
+
+pub proof fn cut_limits_maximum(
+  network: Network,
+  capacities: [Rate],
+  throughput: Int,
+  cut: [Side],
+) {
+  require is_maximum(network, capacities, throughput), is_cut(network, cut)
+  claim throughput <= width(network.links, capacities, cut)
+
+  prove every rates: List<Rate> {
+    if delivers(network, capacities, rates, throughput) {
+      throughput <= width(network.links, capacities, cut)
+    }
+  } by {
+    cut_limits_flow(network, capacities, rates, cut)
+  }
+}
+
+// Changing one link's capacity changes only the cuts that it leads over.
+pub proof fn width_after_change(
+  links: [Link],
+  capacities: [Rate],
+  changed: Int,
+  capacity: Rate,
+  cut: [Side],
+) {
+  require capacities.size == links.size, 0 <= changed < links.size
+  claim width(links, capacities.with_item_at(changed, capacity), cut)
+    == width(links, capacities, cut)
+      + if leads_over(links[changed], cut) { capacity - capacities[changed] } else { 0 }
+
+  after = capacities.with_item_at(changed, capacity)
+  sum_differs_at(
+    range_list(0, links.size),
+    changed,
+    at => if leads_over(links[at], cut) { Int(capacities[at]) } else { 0 },
+    at => if leads_over(links[at], cut) { Int(after[at]) } else { 0 },
+  )
+}
