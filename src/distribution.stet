@@ -7,9 +7,9 @@ import ./combinations {
 }
 import ./fraction { Fraction }
 import ./groups { Block, Group, Groups, Outcome, covers_once, has_outcome }
-import ./network { Network, Rate }
+import ./network { Network, Rate, Side }
 import ./platform { Item, Platform, State, is_best, is_combination }
-import ./rules { max_flow }
+import ./rules { is_cut, max_flow, width }
 
 // An outcome's chance is its weight divided by the total.
 pub type Distribution {
@@ -118,6 +118,9 @@ pub fn Distribution.average_throughput(self) -> Fraction {
   claim result.numerator.value() == weighted_flow(@platform)
   claim result.denominator.value() == total_weight(@platform)
 
+  // No engineer is promised more than the equipment could carry at its best.
+  claim @platform.can_carry(result)
+
   var sum = Integer.from_int(0)
   for outcome, weight in @weights {
     sum = sum.add(weight.mul(Integer.from_i128(outcome.throughput)))
@@ -127,7 +130,9 @@ pub fn Distribution.average_throughput(self) -> Fraction {
     == @weights.entry_list().sum(entry => entry.value.value() * entry.key.throughput)
   proof flows_are_throughputs(@platform)
   proof sum_by_outcome(self, outcome => outcome.throughput, one => one.flow(@platform))
-  Fraction { numerator: sum, denominator: @total }
+  average = Fraction { numerator: sum, denominator: @total }
+  proof average_can_be_carried(self, average)
+  average
 }
 
 // What flows with every item at its best.

@@ -1,5 +1,7 @@
 // A platform: its network, and the capacities at which each item may be running.
-import ./network { Link, Network, Rate }
+import ./fraction { Fraction }
+import ./network { Link, Network, Rate, Side }
+import ./rules { is_cut, width }
 
 // A state's chance is its share of the weights of all the item's states.
 pub type Weight = Int where it > 0
@@ -51,6 +53,17 @@ pub spec fn is_combination(items: [Item], capacities: [Rate]) -> Bool {
 pub spec fn is_best(items: [Item], capacities: [Rate]) -> Bool {
   is_combination(items, capacities) and every at, item in items {
     every state in item.states { state.capacity <= capacities[at] }
+  }
+}
+
+// Wherever a line is drawn across the platform, the equipment on it could carry this average.
+pub spec fn Platform.can_carry(self, average: Fraction) -> Bool {
+  every best: List<Rate> {
+    every cut: List<Side> {
+      if is_best(@items, best) and is_cut(@network, cut) {
+        average.numerator.value() <= width(@network.links, best, cut) * average.denominator.value()
+      }
+    }
   }
 }
 

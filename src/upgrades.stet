@@ -27,6 +27,7 @@ pub spec fn Assessment.is_right(self, today: Platform, upgrades: [Upgrade]) -> B
 pub fn rank(upgrades: [Upgrade], today: Distribution) -> List<Assessment> {
   // An upgrade gets credit only for extra flow that reaches the export line.
   claim every one in result { one.is_right(today.platform, upgrades) }
+  claim every one in result { upgrades[one.position].platform.can_carry(one.average) }
 
   // Each upgrade is there once.
   claim result.size == upgrades.size
@@ -62,6 +63,7 @@ pub fn rank(upgrades: [Upgrade], today: Distribution) -> List<Assessment> {
     }
 
     invariant every one in ranked { one.is_right(today.platform, upgrades) }
+    invariant every one in ranked { upgrades[one.position].platform.can_carry(one.average) }
 
     ranked.push(Assessment {
       rank: ranks[at],

@@ -1,5 +1,6 @@
+import ./bottlenecks
 import ./description
-import ./model { Junction, Machine, Modes }
+import ./model { Capacity, Junction, Machine, Modes }
 import ./samples { Sample, platform_of }
 
 // Each upgrade's name and its gain in whole units, in the order of their ranks.
@@ -60,4 +61,50 @@ test "a new item's gain is the model's, and is between 0 and its own capacity" (
 
   alone = model_average([Machine { ..added, from: 0, to: 1 }])
   expect gain.sign() >= 0 and gain.compare(alone) <= 0
+}
+
+// The gain of turning the first machines into each of the others, in the order that they're given.
+fn gains_from(before: [Machine], afters: [List<Machine>]) -> List<Fraction> {
+  upgrades = afters.map(after => Upgrade { name: "U", platform: platform_of(after) })
+  ranked = rank(upgrades, Distribution.of(platform_of(before)))
+  ranked.sorted_by(one => one.position).map(one => one.gain)
+}
+
+test "a new item that can't bring anything to the export line earns nothing" (
+  sample: Sample,
+  added: Machine,
+) {
+  // Junction 4 is left unused, so nothing leads to it or from it.
+  before = sample.machines().filter(machine => machine.from != 4 and machine.to != 4)
+  useless = [
+    Machine { ..added, from: 4 },
+    Machine { ..added, to: 4 },
+    Machine { ..added, from: 1 },
+    Machine { ..added, to: 0 },
+  ]
+  expect gains_from(before, useless.map(machine => before + [machine]))
+    .all(gain => gain.sign() == 0)
+}
+
+test "the least more capacity in an item earns just its chance of being a bottleneck" (
+  sample: Sample,
+) {
+  // The largest capacity is left free, so that each can be raised.
+  before = sample.machines().map(machine => with_capacities(machine, capacity => min(capacity, 3)))
+  afters = List.filled_by(before.size, raised => List.filled_by(before.size, at => {
+    with_capacities(before[at], capacity => capacity + Int(at == raised))
+  }))
+
+  rows = bottlenecks.usual_bottlenecks(Distribution.of(platform_of(before)))
+  for item, gain in gains_from(before, afters) {
+    chance = rows.first_where(row => row.item == Size(item))?.chance else Fraction.of(0, 1)
+    expect gain.compare(chance) == 0
+  }
+}
+
+fn with_capacities(machine: Machine, change: fn(Int) -> Int) -> Machine {
+  Machine {
+    ..machine,
+    modes: machine.modes.map(((capacity, odds)) => (Capacity(change(capacity)), odds)),
+  }
 }

@@ -35,6 +35,7 @@ spec fn weight_of_groups(items: [Item], groups: [Group], outcome: Outcome) -> In
 
 proof fn combinations_are_possible(items: [Item]) {
   claim every one in combinations(items) { is_combination(items, one.capacities) }
+  claim every one in combinations(items) { one.weight > 0 }
 
   if items.size > 0 { combinations_are_possible(items[..items.size - 1]) }
 }

@@ -207,3 +207,56 @@ proof fn highest_is_at_best(found: Distribution, highest: Int) {
     }
   }
 }
+
+proof fn average_fits_cut(found: Distribution, best: [Rate], cut: [Side]) {
+  require is_best(found.platform.items, best), is_cut(found.platform.network, cut)
+  claim weighted_flow(found.platform)
+    <= width(found.platform.network.links, best, cut) * total_weight(found.platform)
+
+  platform = found.platform
+  most = width(platform.network.links, best, cut)
+  combination_is_listed(platform.items, best)
+  combinations_are_possible(platform.items)
+  flows_are_throughputs(platform)
+  prove every outcome in found.weights.keys() {
+    if has_outcome(platform.network, best, outcome) { max_flow(platform.network, best) <= most }
+  } by {
+    rules.cut_limits_maximum(platform.network, best, outcome.throughput, cut)
+    rules.maximum_is_max_flow(platform.network, best, outcome.throughput)
+  }
+
+  prove every outcome in found.weights.keys() { outcome.throughput <= most } by {
+    none_beats_best(found, best, outcome)
+  }
+
+  prove every one in combinations(platform.items) { one.flow(platform) <= most }
+  prove every one in combinations(platform.items) {
+    one.weight * one.flow(platform) <= most * one.weight
+  } by {
+    scaling_keeps_order(one.flow(platform), most, one.weight)
+  }
+
+  sum_le(
+    combinations(platform.items),
+    one => one.weight * one.flow(platform),
+    one => most * one.weight,
+  )
+  sum_scaled(combinations(platform.items), most, one => one.weight, one => most * one.weight)
+}
+
+proof fn average_can_be_carried(found: Distribution, average: Fraction) {
+  require average.numerator.value() == weighted_flow(found.platform)
+  require average.denominator.value() == total_weight(found.platform)
+  claim found.platform.can_carry(average)
+
+  prove every best: List<Rate> {
+    every cut: List<Side> {
+      if is_best(found.platform.items, best) and is_cut(found.platform.network, cut) {
+        weighted_flow(found.platform)
+          <= width(found.platform.network.links, best, cut) * total_weight(found.platform)
+      }
+    }
+  } by {
+    average_fits_cut(found, best, cut)
+  }
+}
