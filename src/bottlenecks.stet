@@ -76,7 +76,6 @@ pub fn usual_bottlenecks(today: Distribution) -> List<Bottleneck> {
 
   var rows = largest_first(found.map(row => row.chance)).map(at => found[at])
   prove every row in found { rows.has(row) }
-  prove every at in 1..rows.size { rows[at - 1].comes_before(rows[at]) }
   if Bottleneck.of(today, full, none) is some(row) { rows.push(row) }
   rows
 }

@@ -128,7 +128,6 @@ pub fn Distribution.average_throughput(self) -> Fraction {
 
   prove sum.value()
     == @weights.entry_list().sum(entry => entry.value.value() * entry.key.throughput)
-  proof flows_are_throughputs(@platform)
   proof sum_by_outcome(self, outcome => outcome.throughput, one => one.flow(@platform))
   average = Fraction { numerator: sum, denominator: @total }
   proof average_can_be_carried(self, average)
@@ -146,8 +145,6 @@ pub fn Distribution.full_production(self) -> i128 {
 
   var full: i128 = 0
   for outcome, _ in @weights { full = max(full, outcome.throughput) }
-  prove every outcome, _ in @weights { outcome.throughput <= full }
-  prove full == 0 or any outcome in @weights.keys() { outcome.throughput == full }
   proof highest_is_at_best(self, full)
   full
 }

@@ -119,6 +119,8 @@ fn search(network: Network, capacities: [Rate], rates: [Rate], side: Side) -> Se
 
   while done < queue.size {
     invariant is_queued(cut, side, arrivals, queue)
+
+    // So once the queue has run out, the cut is full.
     invariant is_full_so_far(network.links, capacities, rates, cut, side, arrivals, done)
 
     junction = queue[done]

@@ -24,6 +24,7 @@ proof fn Fraction.has_positive_denominator(self) {
 pub proof fn order_is_consistent(a: Fraction, b: Fraction, c: Fraction) {
   claim if a.is_above(c) { a.is_above(b) or b.is_above(c) }
 
+  // Scaling each comparison by the third denominator puts all three over the same one.
   (an, bn, cn) = (a.numerator.value(), b.numerator.value(), c.numerator.value())
   (ad, bd, cd) = (a.denominator.value(), b.denominator.value(), c.denominator.value())
   a.has_positive_denominator()

@@ -63,6 +63,7 @@ pub proof fn only_a_bottleneck_repays_capacity(
   claim before.is_bottleneck[item] == (after.throughput > before.throughput)
   claim 0 <= after.throughput - before.throughput <= raised - capacities[item]
 
+  // Each throughput is the width of a narrowest cut, and only cuts through the item get wider.
   more = capacities.with_item_at(item, raised)
   rules.more_capacity_never_hurts(network, capacities, more, before.throughput, after.throughput)
   prove every cut: List<Side> {

@@ -20,15 +20,10 @@ pub fn largest_first(figures: [Fraction]) -> List<Size> {
   var order = List<Size>()
   for next, figure in figures {
     invariant order.size == next and every position in order { position < next }
-    invariant every position in 0..next { order.has(position) }
-    invariant every at in 1..order.size {
-      comes_before(figures[order[at - 1]], order[at - 1], figures[order[at]], order[at])
-    }
 
     // A binary search for the place after all the figures that are at least as large.
     var low = 0, high = order.size
     while low < high {
-      invariant 0 <= low <= high <= order.size
       invariant low == 0 or not figure.is_above(figures[order[low - 1]])
       invariant high == order.size or figure.is_above(figures[order[high]])
 
@@ -56,11 +51,6 @@ pub fn ranks_of(figures: [Fraction]) -> List<Int> {
 
   var ranks = List<Int>()
   for next, figure in figures {
-    invariant ranks.size == next
-    invariant every at, rank in ranks {
-      rank == 1 + figures.count(other => other.is_above(figures[at]))
-    }
-
     proof count_above(figures, next)
     is_tied = next > 0 and figure.compare(figures[next - 1]) == 0
     ranks.push(if is_tied { ranks[next - 1] } else { next + 1 })

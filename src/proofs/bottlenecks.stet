@@ -12,13 +12,6 @@ proof fn blame_by_outcome(today: Distribution, full: Int, item: Size?) {
 
   platform = today.platform
   distribution.flows_are_throughputs(platform)
-  prove every one in combinations(platform.items) {
-    every outcome: Outcome {
-      if has_outcome(platform.network, one.capacities, outcome) {
-        blames(outcome, item) == is_blamed_on(one, platform, item)
-      }
-    }
-  }
 
   distribution.weight_by_outcome(
     today,

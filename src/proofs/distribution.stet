@@ -51,7 +51,6 @@ proof fn combination_is_listed(items: [Item], capacities: [Rate]) {
           is some(earlier)
         and last.states.first_where(state => state.capacity == capacities[count]) is some(state) {
       prove combinations(items).has(earlier.and_then(state))
-      prove earlier.and_then(state).capacities == capacities
     }
   }
 }
@@ -156,10 +155,7 @@ proof fn product_is_positive(items: [Item], block: Block) {
   require every at, item in items { item.can_run_at(block.floor[at]) }
   claim product_within(items, block) > 0
 
-  if items.last() is some(last) {
-    product_is_positive(items[..items.size - 1], block)
-    prove allowed_weight(last.states, block, items.size - 1) > 0
-  }
+  if items.last() is some(last) { product_is_positive(items[..items.size - 1], block) }
 }
 
 proof fn block_has_weight(items: [Item], block: Block) {

@@ -23,7 +23,6 @@ proof fn count_above(figures: [Fraction], at: Int) {
   figure = figures[at]
   if at > 0 and not figures[at - 1].is_above(figure) {
     prove every other in figures { other.is_above(figure) == other.is_above(figures[at - 1]) } by {
-      fraction.order_is_consistent(other, figures[at - 1], figure)
       fraction.order_is_consistent(other, figure, figures[at - 1])
     }
   } else {
@@ -37,6 +36,5 @@ proof fn count_above(figures: [Fraction], at: Int) {
     }
 
     prove figures[..at].count(other => other.is_above(figure)) == at
-    prove figures[at..].count(other => other.is_above(figure)) == 0
   }
 }

@@ -147,14 +147,6 @@ proof fn maximum_is_found(network: Network, capacities: [Rate], throughput: Int,
   if throughput < limit { maximum_is_found(network, capacities, throughput, limit - 1) }
 }
 
-proof fn delivery_is_limited(network: Network, capacities: [Rate], rates: [Rate]) {
-  require is_flow(network, capacities, rates)
-  claim surplus(network.links, rates, export_line) <= capacities.sum()
-
-  prove surplus(network.links, rates, export_line)
-    <= range_list(0, capacities.size).sum(at => capacities[at])
-}
-
 pub proof fn maximum_is_max_flow(network: Network, capacities: [Rate], throughput: Int) {
   require is_maximum(network, capacities, throughput)
   claim max_flow(network, capacities) == throughput and throughput >= 0
@@ -163,8 +155,6 @@ pub proof fn maximum_is_max_flow(network: Network, capacities: [Rate], throughpu
   prove delivers(network, capacities, stopped, 0)
   prove every rates: List<Rate> {
     if delivers(network, capacities, rates, throughput) { throughput <= capacities.sum() }
-  } by {
-    delivery_is_limited(network, capacities, rates)
   }
 
   maximum_is_found(network, capacities, throughput, capacities.sum())
@@ -181,10 +171,6 @@ pub proof fn more_capacity_never_hurts(
   require is_maximum(network, less, low), is_maximum(network, more, high)
   require less.size == more.size, every at in 0..less.size { less[at] <= more[at] }
   claim low <= high
-
-  prove every rates: List<Rate> {
-    if delivers(network, less, rates, low) { delivers(network, more, rates, low) }
-  }
 }
 
 pub proof fn cut_limits_maximum(

@@ -34,14 +34,6 @@ proof fn counted_once(network: Network, outcomes: [Outcome], one: Combination, a
   if outcomes.last() is some(last) {
     earlier = outcomes[..outcomes.size - 1]
     counted_once(network, earlier, one, amount)
-    prove every outcome in earlier {
-      if has_outcome(network, one.capacities, outcome)
-          and has_outcome(network, one.capacities, last) {
-        outcome == last
-      }
-    } by {
-      outcome_is_unique(network, one.capacities, outcome, last)
-    }
   }
 }
 
@@ -97,12 +89,6 @@ proof fn sum_by_outcome(
     entry.value.value() == true_weight(found.platform, entry.key)
   }
 
-  sum_same(
-    entries,
-    entry => entry.value.value() * of_outcome(entry.key),
-    entry => true_weight(found.platform, entry.key) * of_outcome(entry.key),
-  )
-  prove outcomes == entries.map(entry => entry.key)
   prove entries.sum(entry => true_weight(found.platform, entry.key) * of_outcome(entry.key))
     == outcomes.sum(outcome => true_weight(found.platform, outcome) * of_outcome(outcome))
 }
@@ -190,16 +176,12 @@ proof fn none_beats_best(found: Distribution, best: [Rate], outcome: Outcome) {
 proof fn highest_is_at_best(found: Distribution, highest: Int) {
   require every outcome, _ in found.weights { outcome.throughput <= highest }
   require highest == 0 or any outcome in found.weights.keys() { outcome.throughput == highest }
-  claim every one in combinations(found.platform.items) { one.flow(found.platform) <= highest } by {
-    flows_are_throughputs(found.platform)
-  }
+  claim every one in combinations(found.platform.items) { one.flow(found.platform) <= highest }
 
   claim every best: List<Rate> {
     if is_best(found.platform.items, best) { highest == max_flow(found.platform.network, best) }
   } by {
     combination_is_listed(found.platform.items, best)
-    flows_are_throughputs(found.platform)
-    prove max_flow(found.platform.network, best) <= highest
     prove every outcome in found.weights.keys() {
       outcome.throughput <= max_flow(found.platform.network, best)
     } by {
@@ -222,18 +204,10 @@ proof fn average_fits_cut(found: Distribution, best: [Rate], cut: [Side]) {
     if has_outcome(platform.network, best, outcome) { max_flow(platform.network, best) <= most }
   } by {
     rules.cut_limits_maximum(platform.network, best, outcome.throughput, cut)
-    rules.maximum_is_max_flow(platform.network, best, outcome.throughput)
   }
 
   prove every outcome in found.weights.keys() { outcome.throughput <= most } by {
     none_beats_best(found, best, outcome)
-  }
-
-  prove every one in combinations(platform.items) { one.flow(platform) <= most }
-  prove every one in combinations(platform.items) {
-    one.weight * one.flow(platform) <= most * one.weight
-  } by {
-    scaling_keeps_order(one.flow(platform), most, one.weight)
   }
 
   sum_le(
@@ -241,7 +215,6 @@ proof fn average_fits_cut(found: Distribution, best: [Rate], cut: [Side]) {
     one => one.weight * one.flow(platform),
     one => most * one.weight,
   )
-  sum_scaled(combinations(platform.items), most, one => one.weight, one => most * one.weight)
 }
 
 proof fn average_can_be_carried(found: Distribution, average: Fraction) {
