@@ -87,3 +87,16 @@ test upgrade_complaint {
 
 expect upgrade_complaint("upgrade U\nitem Q: a -> b: 1")
   == "3: items come before the first upgrade, and an upgrade uses add or change"
+
+test "names that differ only in case are different, and an upgrade's may have a colon" {
+  found = parse(
+    "item P: reservoir -> export: 5\nitem p: reservoir -> Export: 5\n"
+      + "upgrade Plan: one\nchange p: 0\nupgrade plan: one\nchange P: 0"
+  )
+  expect found.platform.network.links == [Link { from: 0, to: 1 }, Link { from: 0, to: 2 }]
+  expect found.upgrades.map(upgrade => upgrade.name) == ["Plan: one", "plan: one"]
+  expect found.upgrades.map(one => one.platform.items.map(item => item.highest_capacity()))
+    == [[5_000_000, 0], [0, 5_000_000]]
+}
+
+expect states_of("1.2e4 at 5e1%, 1e-6 at 50%") == [(12_000_000_000, 1), (1, 1)]

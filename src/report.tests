@@ -62,3 +62,8 @@ test "the figures stay exact when production is more than any one capacity can h
   expect words.contains("Average loss 4,611,686,018,427.39 bbl/d")
   expect words.ends_with("1 Overhaul 4,611,686,018,427.39 18,446,744,073,709.55")
 }
+
+test "every rate is labeled with the description's unit" {
+  text = report_on("unit m3/h\nitem P: reservoir -> export: 5\nupgrade U\nchange P: 6")
+  expect text.count("m3/h") == 5 and not text.contains("bbl/d")
+}
