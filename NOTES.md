@@ -19,7 +19,8 @@
 
 ## Other rules
 - A capacity has up to 6 decimal places and is at most 9223372036854.775807. A chance has up to 16
-  decimal places. Anything else is refused, and never rounded.
+  decimal places. Anything else is refused, and never rounded. Either may have an exponent, as in
+  `1.2e4`.
 - A state with a chance of 0% is ignored. Two states of an item may have the same capacity, and both
   count toward the number of combinations.
 - Names are case-sensitive and may have spaces. Those of items and junctions can't have a colon. No
@@ -30,6 +31,8 @@
   and the report is still printed.
 - An upgrade that lowers the average gets a negative gain. Equal gains share a rank, and stay in the
   order that they were written.
-- An item that's never a bottleneck is left out of that table.
+- An item that's never a bottleneck is left out of that table. The rest are in the order of their
+  exact chances, with equal ones in the order that they were written, and *(no single item)* is last.
+- Any shortfall at all, even a millionth, counts as below full.
 - Chances are shown to 4 places and averages to 2, with halves rounded away from 0. A figure that
   would wrongly look like 0 or 100% is shown with `<` or `>`. Ranking uses the exact figures.

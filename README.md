@@ -101,15 +101,35 @@ Proved, for every platform, before or after an upgrade, whenever the calculation
 - Every combination is in exactly one group (src/groups.stet).
 - In each of a group's combinations, some flow brings the group's throughput to the export line, and
   no flow brings more. Its bottlenecks are just the items that every narrowest cut passes through.
-- The chance of each outcome, meaning a throughput with its bottlenecks, is exactly what trying
-  every combination would give (src/distribution.stet).
+  More capacity in one item alone raises production if it's one of those, and otherwise does nothing.
+- Every level that can occur is listed once, from the highest down, and no other is. Its two chances
+  are exactly what trying every combination would give, and the levels add up to 100%
+  (src/distribution.stet).
+- The average is what trying every combination would give. Full production is the flow with every
+  item at its best, no combination does better, and the average loss is the difference.
+- Each item that's ever a bottleneck has one row, with the likeliest first, and then so does
+  *(no single item)* if it occurs. There are no other rows. Both of a row's chances are exact, and
+  any shortfall at all is below full (src/bottlenecks.stet).
+- An upgrade's gain is exactly the change in the average of the most that can reach the export line.
+  Its new average is never more than the items on any cut could carry at their best
+  (src/upgrades.stet).
+- Each upgrade is listed once, in the order of the exact gains, with equal ones in the order that
+  they were written. Its rank is one more than the number of upgrades that gain more.
 
-src/rules.stet says what those claims mean by a flow and a bottleneck.
+src/rules.stet says what those claims mean by a flow and a bottleneck, and src/combinations.stet
+what they mean by trying every combination.
 
-Only tested:
-- Adding up the outcomes into levels, averages, bottleneck chances and gains, and ranking the gains.
-  The sums are compared with a model that tries every combination and every cut. The levels and a
-  gain are also compared with a different method, on a platform of 20 items.
-- That being on every narrowest cut is the same as more capacity raising production.
-- Reading the description, the warnings, rounding and layout.
-- That the calculation finishes, and doesn't crash.
+The proofs start from the platforms that the description was read into, and stop at exact fractions.
+They assume the claims of Stet's own libraries. So these are only tested:
+- Reading the description, including making each upgrade's changes to a copy of the platform.
+- Passing those platforms to the proved functions, putting each figure and name in its place in the
+  report, and rounding and writing it.
+- The counts of combinations and groups, the warnings and the exit codes. The tests only check the
+  number of groups exactly in a few fixed cases.
+- That the calculation finishes, and doesn't crash. Indexes and overflow are checked at run time
+  where they aren't proved, and a failed check stops the program.
+
+Drawn descriptions, of up to six items and five upgrades, are run from their text to the printed
+report, both rounded and exact. That's compared with the report of a model that tries every
+combination and every cut (src/model_report.tests). On a platform of 20 items, the built program's
+levels, average and a gain are compared with a different method (test/large.py).
