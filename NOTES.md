@@ -32,7 +32,8 @@
 - An upgrade that lowers the average gets a negative gain. Equal gains share a rank, and stay in the
   order that they were written.
 - An item that's never a bottleneck is left out of that table. The rest are in the order of their
-  exact chances, with equal ones in the order that they were written, and *(no single item)* is last.
+  exact chances, with equal ones in the order that they were written, and *(no single item)* is
+  last.
 - Any shortfall at all, even a millionth, counts as below full.
 - Chances are shown to 4 places and averages to 2, with halves rounded away from 0. A figure that
   would wrongly look like 0 or 100% is shown with `<` or `>`. Ranking uses the exact figures.

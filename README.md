@@ -101,7 +101,8 @@ Proved, for every platform, before or after an upgrade, whenever the calculation
 - Every combination is in exactly one group (src/groups.stet).
 - In each of a group's combinations, some flow brings the group's throughput to the export line, and
   no flow brings more. Its bottlenecks are just the items that every narrowest cut passes through.
-  More capacity in one item alone raises production if it's one of those, and otherwise does nothing.
+  More capacity in one item alone raises production if it's one of those, and otherwise does
+  nothing.
 - Every level that can occur is listed once, from the highest down, and no other is. Its two chances
   are exactly what trying every combination would give, and the levels add up to 100%
   (src/distribution.stet).
