@@ -1,3 +1,4 @@
+import ./description
 import ./model { Machine }
 import ./samples { Sample, platform_of }
 
@@ -19,6 +20,17 @@ test "pumps behind a shut export line are never told apart" {
   pump = Machine { from: 0, to: 2, modes: [(1, 1), (2, 1), (3, 1)] }
   machines = List.filled(40, pump) + [Machine { from: 2, to: 1, modes: [(0, 1)] }]
   expect Groups.of(platform_of(machines)).count() == 1
+}
+
+test "wells on their own flowlines to a tight separator are told apart by the first that runs" {
+  var text = "item Separator: manifold -> export: 5000\n"
+  for n in 0..12 {
+    text.add("item Well {n}: reservoir -> head {n}: 10000 at 95%, 0 at 5%\n")
+    text.add("item Flowline {n}: head {n} -> manifold: 12000\n")
+  }
+
+  // Any one well fills the separator, and there's one more group in which they're all down.
+  expect Groups.of(description.parse(text).platform).count() == 13
 }
 
 test "a platform with no items has one group, which delivers nothing" {
