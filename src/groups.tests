@@ -1,5 +1,7 @@
 import ./description
 import ./model { Machine }
+import ./network { Link }
+import ./platform { State }
 import ./samples { Sample, platform_of }
 
 test "each combination is in one group, which has its flow and its bottlenecks" (sample: Sample) {
@@ -14,6 +16,52 @@ test "each combination is in one group, which has its flow and its bottlenecks" 
     expect homes[0].outcome.is_bottleneck
       == List.filled_by(pipes.size, at => model.is_bottleneck(pipes, at))
   }
+}
+
+// The claims would allow a group for every combination. So the next two tests check that an item
+// doesn't divide the combinations where it makes no difference.
+type Placement = before | after | nowhere
+
+test "a line that's too wide to hold anything back adds no groups" (
+  sample: Sample,
+  placements: [Placement; 6],
+) {
+  plain = platform_of(sample.machines())
+  line = Item { name: "Line", states: [State { capacity: 100, weight: 1 }] }
+  var piped = Platform.new()
+  for at, item in plain.items {
+    (link, middle) = (plain.network.links[at], plain.network.junction_count() + at)
+    (inlet, outlet) = (Link { ..link, to: middle }, Link { ..link, from: middle })
+    match placements[at] {
+      :before => {
+        piped.add(inlet, line)
+        piped.add(outlet, item)
+      }
+      :after => {
+        piped.add(inlet, item)
+        piped.add(outlet, line)
+      }
+      :nowhere => piped.add(link, item)
+    }
+  }
+
+  expect Groups.of(piped).count() == Groups.of(plain).count()
+}
+
+test "an item that can't bring anything to the export line adds no groups" (
+  sample: Sample,
+  added: Machine,
+) {
+  // Junction 4 is left unused, so nothing leads to it or from it.
+  before = sample.machines().filter(machine => machine.from != 4 and machine.to != 4)
+  useless = each(
+    Machine { ..added, from: 4 },
+    Machine { ..added, to: 4 },
+    Machine { ..added, from: 1 },
+    Machine { ..added, to: 0 },
+  )
+  expect Groups.of(platform_of(before + [useless])).count()
+    == Groups.of(platform_of(before)).count()
 }
 
 test "pumps behind a shut export line are never told apart" {
