@@ -1,10 +1,10 @@
 // Finds the most that a network can deliver, and the narrowest cuts that stop it delivering more.
 part proofs/flow
 
-import ./network { Link, Network, Rate, Side, export_line, reservoir }
+import ./network { Link, Network, Rate, Side, crosses, export_line, reservoir }
 import ./rules {
-  brought_to, delivers, fills_a_cut, is_bottleneck, is_cut, is_full, is_maximum, leads_over,
-  spare_over, surplus, width,
+  brought_to, delivers, fills_a_cut, is_bottleneck, is_cut, is_flow, is_full, is_maximum,
+  leads_over, spare_over, surplus, width,
 }
 
 // The rate through each link, and the total that reaches the export line.
@@ -17,7 +17,7 @@ pub fn Flow.stopped(network: Network) -> Flow {
   Flow { rates: List.filled(network.links.size, 0), throughput: 0 }
 }
 
-// Several cuts may be equally narrow. All of them lie between these two.
+// Several cuts may be equally narrow. The links that are on both of these are on all of them.
 pub data NarrowestCuts { first: List<Side>, last: List<Side> }
 
 pub fn own_end(side: Side) -> Size {
@@ -78,6 +78,32 @@ pub fn maximize(network: Network, capacities: [Rate], edit flow: Flow) -> Narrow
 
     send_more(network, proof_only(capacities), from_reservoir, edit flow)
   }
+}
+
+// This is a cut, and it has no link that the other hasn't.
+pub spec fn is_part_of(network: Network, cut: [Side], other: [Side]) -> Bool {
+  is_cut(network, cut) and every link in network.links {
+    if leads_over(link, cut) { leads_over(link, other) }
+  }
+}
+
+// A link with no capacity widens no cut, so these two may have some that hold nothing back, such as
+// a shut well whose flowline only leads back to the upstream side. This leaves those out.
+pub fn NarrowestCuts.trimmed(self, network: Network) -> NarrowestCuts {
+  proved require is_cut(network, @first) and is_cut(network, @last)
+  claim is_part_of(network, result.first, @first) and is_part_of(network, result.last, @last)
+
+  NarrowestCuts { first: trim(network, @first, :downstream), last: trim(network, @last, :upstream) }
+}
+
+// Keeps just the links of a cut that have a route to this side's end, without crossing it again.
+fn trim(network: Network, cut: [Side], side: Side) -> List<Side> {
+  proved require is_cut(network, cut)
+  claim is_part_of(network, result, cut)
+
+  // With nothing flowing, a search passes every link but those that have no capacity.
+  capacities = network.links.map(link => Rate(if crosses(link, cut) { 0 } else { 1 }))
+  search(network, capacities, Flow.stopped(network).rates, side).cut
 }
 
 // How much more a link could move downstream over a cut, by carrying more or by carrying less back.

@@ -141,8 +141,13 @@ pub Groups is Iterator {
     var current = try @pending.pop()
     spec whole = current.block
     spec others = @pending
-    cuts = maximize(@platform.network, current.block.floor, edit current.flow)
+    var cuts = maximize(@platform.network, current.block.floor, edit current.flow)
     spec solved = current.flow
+    spec outermost = cuts
+    if is_worth_trimming(@platform.network, current.block, cuts) {
+      cuts = cuts.trimmed(@platform.network)
+    }
+
     to_fix = items_to_fix(@platform, current.block, cuts)
     for at, item in to_fix {
       invariant current.block.floor == whole.floor and current.flow == solved
@@ -169,7 +174,7 @@ pub Groups is Iterator {
     prove every capacities: List<Rate> {
       if group.block.has(capacities) { has_outcome(@platform.network, capacities, group.outcome) }
     } by {
-      flow.cuts_decide(@platform.network, whole.floor, capacities, solved, cuts)
+      flow.cuts_decide(@platform.network, whole.floor, capacities, solved, outermost, cuts)
     }
 
     @given = proof_only(@given + [group])
@@ -201,6 +206,16 @@ fn Pending.fix(edit self, platform: Platform, item: Size) -> Pending? {
 
   @block.is_fixed[item] = true
   better
+}
+
+// Trimming takes two more searches, and can only spare an item that's at 0 and on just one cut.
+fn is_worth_trimming(network: Network, block: Block, cuts: NarrowestCuts) -> Bool {
+  for item, link in network.links {
+    if block.is_fixed[item] or block.floor[item] > 0 { continue }
+    if crosses(link, cuts.first) != crosses(link, cuts.last) { return true }
+  }
+
+  false
 }
 
 // The items on either cut that aren't fixed yet. Any order would be right, but there are fewer

@@ -65,19 +65,39 @@ spec fn is_full_so_far(
   }
 }
 
+// Leaving out links can't widen a cut, and no cut is narrower than a full one.
+proof fn part_of_full_cut_is_full(
+  network: Network,
+  capacities: [Rate],
+  rates: [Rate],
+  cut: [Side],
+  full: [Side],
+) {
+  require is_flow(network, capacities, rates), is_part_of(network, cut, full)
+  require is_cut(network, full), is_full(network.links, capacities, rates, full)
+  claim is_full(network.links, capacities, rates, cut)
+
+  rules.cut_limits_flow(network, capacities, rates, full)
+  rules.cut_limits_flow(network, capacities, rates, cut)
+  prove width(network.links, capacities, cut) <= width(network.links, capacities, full)
+}
+
 // Raising links that are on neither cut changes neither the maximum flow nor the bottlenecks.
 pub proof fn cuts_decide(
   network: Network,
   floor: [Rate],
   raised: [Rate],
   flow: Flow,
+  outermost: NarrowestCuts,
   cuts: NarrowestCuts,
 ) {
   require delivers(network, floor, flow.rates, flow.throughput)
-  require is_cut(network, cuts.first),
-    is_outermost(network, floor, flow.rates, cuts.first, :upstream)
-  require is_cut(network, cuts.last),
-    is_outermost(network, floor, flow.rates, cuts.last, :downstream)
+  require is_cut(network, outermost.first),
+    is_outermost(network, floor, flow.rates, outermost.first, :upstream)
+  require is_cut(network, outermost.last),
+    is_outermost(network, floor, flow.rates, outermost.last, :downstream)
+  require is_part_of(network, cuts.first, outermost.first),
+    is_part_of(network, cuts.last, outermost.last)
   require raised.size == floor.size
   require every at, link in network.links {
     if leads_over(link, cuts.first) or leads_over(link, cuts.last) {
@@ -95,6 +115,8 @@ pub proof fn cuts_decide(
   }
 
   links = network.links
+  part_of_full_cut_is_full(network, floor, flow.rates, cuts.first, outermost.first)
+  part_of_full_cut_is_full(network, floor, flow.rates, cuts.last, outermost.last)
 
   // The same flow still fits, and still fills the cuts, since nothing on them was raised.
   prove delivers(network, raised, flow.rates, flow.throughput)
