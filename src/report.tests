@@ -67,3 +67,11 @@ test "every rate is labeled with the description's unit" {
   text = report_on("unit m3/h\nitem P: reservoir -> export: 5\nupgrade U\nchange P: 6")
   expect text.count("m3/h") == 5 and not text.contains("bbl/d")
 }
+
+test "a junction is the same one when it's pasted with a no-break space" {
+  text = report_on(
+    "item Well 1: reservoir -> train A: 10\nitem Pump 1: train A -> export: 2\n"
+      + "item Well 2: reservoir -> train\u{a0}A: 2\nitem Pump 2: train\u{a0}A -> export: 10"
+  )
+  expect text.words().list().join(" ").contains("Full production 12 bbl/d")
+}
