@@ -1,3 +1,5 @@
+import unicode
+
 fn states_of(text: Str) -> List<(Int, Int)> {
   states = parse("item P: reservoir -> export: {text}").platform.items[0].states
   states.map(state => (state.capacity, state.weight))
@@ -100,3 +102,55 @@ test "names that differ only in case are different, and an upgrade's may have a 
 }
 
 expect states_of("1.2e4 at 5e1%, 1e-6 at 50%") == [(12_000_000_000, 1), (1, 1)]
+
+// Checks that the second spelling stands for the first, wherever a name can be.
+fn expect_same_name(name: Str, spelling: Str) {
+  found = parse(
+    "item {name}: reservoir -> {name}: 1\nitem Line: {spelling} -> export: 1\n"
+      + "upgrade U\nchange {spelling}: 2"
+  )
+  expect found.platform.network.links == [Link { from: 0, to: 2 }, Link { from: 2, to: 1 }]
+  expect complaint("item {name}: a -> b: 1\nitem {spelling}: a -> b: 1")
+    .starts_with("2: there's already an item")
+  expect upgrade_complaint("upgrade {name}\nupgrade {spelling}")
+    .starts_with("3: there's already an upgrade")
+}
+
+// The characters that a name can have, of those for which the condition holds.
+fn characters_where(holds: fn(Char) -> Bool) -> List<Char> {
+  var found = List<Char>()
+  for code in 0..=0x10ffff {
+    if Char.of(u32(code)) is some(char) and not char.is_unsafe_to_print() and holds(char) {
+      found.push(char)
+    }
+  }
+
+  found
+}
+
+test "every kind of space in a name is just a space" {
+  for space in characters_where(char => char.is_space()) {
+    expect_same_name("sea bed", "{space}sea{space}{space}bed{space}")
+  }
+}
+
+test "a character that can't be seen is no part of a name" {
+  for unseen in characters_where(char => unicode.is_default_ignorable(char)) {
+    expect_same_name("r\u{e9}cif A", "{unseen} re{unseen}\u{301}cif {unseen} A{unseen}")
+    expect upgrade_complaint("upgrade {unseen}") == "2: the upgrade needs a name"
+  }
+}
+
+test "a letter is the same whether it's written whole or in parts" {
+  for letter in characters_where(char => unicode.is_letter(char)) {
+    parts = unicode.nfd("{letter}")
+    if parts != "{letter}" { expect_same_name("{letter}", parts) }
+  }
+}
+
+test "names that look different stay apart, and are kept as they were written" {
+  names: List<Text> = ["e", "\u{e9}", "\u{e8}", "E", "m3", "m\u{b3}", "a b", "ab", "\u{6cf5}"]
+  found = parse(names.map(name => "item {name}: reservoir -> {name}: 1").join("\n"))
+  expect found.platform.items.map(item => item.name) == names
+  expect found.platform.network.junction_count() == names.size + 2
+}
