@@ -25,6 +25,9 @@
   count toward the number of combinations.
 - Names are case-sensitive and may have spaces. Those of items and junctions can't have a colon. No
   two items of a platform share a name, and nor do two upgrades.
+- In a name, any run of spaces of any kind is one space, invisible characters are dropped, and an
+  accented letter is the same whether it's written whole or in parts. Control characters are
+  refused.
 - Loops, such as a recycle line, are allowed. An item from a junction to itself is refused.
 - An upgrade may give an item's capacities only once. To take an item out, change it to 0.
 - An item with no route from the reservoir or to the export line gets a warning on standard error,

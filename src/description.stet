@@ -1,5 +1,6 @@
 // Reads an engineer's description of a platform. README.md gives the format.
 import decimal
+import unicode
 import ./network { Link, Rate, export_line, rate_places, reservoir }
 import ./platform { Item, Platform, State, States, Upgrade }
 
@@ -157,13 +158,23 @@ fn Parser.parse_junction(edit self, text: Str) -> Size {
 }
 
 fn parse_name(text: Str, owner: Str) -> Text {
-  name = text.words().list().join(" ")
-  if name.is_empty() { fail BadLine { message: "{owner} needs a name" } }
-  if name.chars.any(char => char.is_unsafe_to_print()) {
+  if text.words().any(word => word.chars.any(char => char.is_unsafe_to_print())) {
     fail BadLine { message: "the name of {owner} has a control character in it" }
   }
 
+  name = plain_spelling(text)
+  if name.is_empty() { fail BadLine { message: "{owner} needs a name" } }
   name
+}
+
+// Names are compared, so a difference that can't be seen mustn't be kept.
+fn plain_spelling(text: Str) -> Text {
+  var visible = ""
+  for char in text.chars {
+    if not unicode.is_default_ignorable(char) { visible.push_char(char) }
+  }
+
+  unicode.nfc(unicode.words(visible).join(" "))
 }
 
 // Reads "900 at 95%, 0 at 5%", or just "900" for an item that never changes.
