@@ -154,3 +154,8 @@ test "names that look different stay apart, and are kept as they were written" {
   expect found.platform.items.map(item => item.name) == names
   expect found.platform.network.junction_count() == names.size + 2
 }
+
+test "an item isn't lost in a comment that ends with a carriage return alone" {
+  expect complaint("{one_pump}# The spare\ritem Q: reservoir -> export: 2\n")
+    == "2: there's a line break other than LF or CR LF"
+}
