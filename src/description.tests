@@ -159,3 +159,29 @@ test "an item isn't lost in a comment that ends with a carriage return alone" {
   expect complaint("{one_pump}# The spare\ritem Q: reservoir -> export: 2\n")
     == "2: there's a line break other than LF or CR LF"
 }
+
+const lines_of_each_kind = """
+  item P: reservoir -> deck: 5
+  unit m3/h
+  item Q: deck -> export: 4
+  # The spare
+  item R: deck -> export: 1
+  upgrade U
+  change P: 6
+  add S: deck -> export: 1
+  # The end
+  """
+
+// Unicode's other line breaks. Editors disagree about them, so neither reading would be safe.
+test "no line can be hidden behind another kind of line break" {
+  lines = lines_of_each_kind.lines()
+  line_break = each("\u{b}", "\u{c}", "\r", "\u{85}", "\u{2028}", "\u{2029}")
+  number = each(1..lines.size)
+  expect complaint(lines[..number].join("\n") + line_break + lines[number..].join("\n"))
+    == "{number}: there's a line break other than LF or CR LF"
+}
+
+test "a page break or an extra carriage return at either end of a line hides nothing" {
+  ending = each("\r\n", "\r\r\n", "\n\r", "\n\u{c}\n")
+  expect parse(lines_of_each_kind.replace("\n", ending)) == parse(lines_of_each_kind)
+}
