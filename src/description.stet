@@ -53,6 +53,11 @@ type Parser {
 }
 
 fn Parser.read_line(edit self, line: Str) {
+  // An editor may show this as two lines, and the second would be lost in a comment or a name.
+  if line.chars.any(char => char is '\u{b}' | '\u{c}' | '\r' | '\u{85}' | '\u{2028}' | '\u{2029}') {
+    fail BadLine { message: "there's a line break other than LF or CR LF" }
+  }
+
   if line.starts_with("#") { return }
   keyword = line.words().first() else return
   rest = line.trim_prefix(keyword)
