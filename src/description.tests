@@ -185,3 +185,10 @@ test "a page break or an extra carriage return at either end of a line hides not
   ending = each("\r\n", "\r\r\n", "\n\r", "\n\u{c}\n")
   expect parse(lines_of_each_kind.replace("\n", ending)) == parse(lines_of_each_kind)
 }
+
+test "an upgrade doesn't pay for the junctions of those before it" {
+  tie_ins =
+    List.filled_by(100, n => "upgrade {n}\nadd W: reservoir -> {n}: 1\nadd L: {n} -> export: 1")
+  found = parse(one_pump + tie_ins.join("\n"))
+  expect found.upgrades[99].platform.network.junction_count() == 3
+}
