@@ -1,4 +1,5 @@
 import unicode
+import ./drafts { Draft }
 
 fn states_of(text: Str) -> List<(Int, Int)> {
   states = parse("item P: reservoir -> export: {text}").platform.items[0].states
@@ -191,4 +192,13 @@ test "an upgrade doesn't pay for the junctions of those before it" {
     List.filled_by(100, n => "upgrade {n}\nadd W: reservoir -> {n}: 1\nadd L: {n} -> export: 1")
   found = parse(one_pump + tie_ins.join("\n"))
   expect found.upgrades[99].platform.network.junction_count() == 3
+}
+
+test "an upgrade's platform is what it would be if it were the only upgrade" (draft: Draft) {
+  today = Draft { ..draft, proposals: [] }.text()
+  together = parse(draft.text())
+  for at, plan in draft.plans() {
+    expect together.platform == parse(today).platform
+    expect [together.upgrades[at]] == parse(today + plan.lines).upgrades
+  }
 }
