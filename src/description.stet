@@ -96,6 +96,9 @@ fn Parser.read_upgrade(edit self, text: Str) {
     fail BadLine { message: "there's already an upgrade named \"{name}\"" }
   }
 
+  // The last upgrade's own junctions are no part of this one.
+  todays_count = @description.platform.network.junction_count()
+  @junctions.retain((_, number) => number < todays_count)
   @description.upgrades.push(Upgrade { name, platform: @description.platform })
   @touched.push(Set())
 }
