@@ -1,6 +1,7 @@
 // These tests run the real main on a simulated machine.
 import server/scenarios { CommandResult, run_command, start_command, write_file }
 import ./drafts { Draft }
+import ./groups { Groups }
 import ./model_report
 
 const small: [u8] = embed "../examples/small.platform"
@@ -57,6 +58,10 @@ fn sections_of(report: Str) -> List<List<Text>> {
 
 test "a drawn description gets the model's report and warnings" (draft: Draft) with scenarios {
   combinations = model_report.combination_count(draft)
+
+  // The model has no groups, so this only shows that each one is counted once.
+  groups = Groups.of(description.parse(draft.text()).platform).count()
+  expect 1 <= groups <= combinations
   with_tool(() => {
     for is_exact in [false, true] {
       ran = run_command(if is_exact { "--exact -" } else { "-" }, input: draft.text())
@@ -65,9 +70,7 @@ test "a drawn description gets the model's report and warnings" (draft: Draft) w
       expect ran.stderr
         == model_report.warnings(draft).map(text => "barrels: warning: {text}\n").join("")
       expect sections[1..] == model_report.sections(draft, is_exact)
-      expect any groups in 1..=combinations {
-        sections[0] == ["Combinations: {combinations}. Groups calculated: {groups}."]
-      }
+      expect sections[0] == ["Combinations: {combinations}. Groups calculated: {groups}."]
     }
   })
 }
