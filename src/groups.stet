@@ -155,6 +155,7 @@ pub Groups is Iterator {
         current.block.is_fixed[other] == (whole.is_fixed[other] or to_fix[..at].has(other))
       }
 
+      // Each combination that leaves the block is set aside once.
       invariant every waiting in @pending { waiting.is_ready(@platform) }
       invariant every capacities: List<Rate> {
         if is_combination(@platform.items, capacities) {

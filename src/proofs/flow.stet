@@ -79,7 +79,6 @@ proof fn part_of_full_cut_is_full(
 
   rules.cut_limits_flow(network, capacities, rates, full)
   rules.cut_limits_flow(network, capacities, rates, cut)
-  prove width(network.links, capacities, cut) <= width(network.links, capacities, full)
 }
 
 // Raising links that are on neither cut changes neither the maximum flow nor the bottlenecks.
@@ -115,6 +114,8 @@ pub proof fn cuts_decide(
   }
 
   links = network.links
+
+  // Both cuts are as narrow as those that they're part of.
   part_of_full_cut_is_full(network, floor, flow.rates, cuts.first, outermost.first)
   part_of_full_cut_is_full(network, floor, flow.rates, cuts.last, outermost.last)
 

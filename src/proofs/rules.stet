@@ -153,9 +153,6 @@ pub proof fn maximum_is_max_flow(network: Network, capacities: [Rate], throughpu
 
   stopped = network.links.map(_ => Rate(0))
   prove delivers(network, capacities, stopped, 0)
-  prove every rates: List<Rate> {
-    if delivers(network, capacities, rates, throughput) { throughput <= capacities.sum() }
-  }
 
   maximum_is_found(network, capacities, throughput, capacities.sum())
 }

@@ -199,7 +199,6 @@ proof fn average_fits_cut(found: Distribution, best: [Rate], cut: [Side]) {
   most = width(platform.network.links, best, cut)
   combination_is_listed(platform.items, best)
   combinations_are_possible(platform.items)
-  flows_are_throughputs(platform)
   prove every outcome in found.weights.keys() {
     if has_outcome(platform.network, best, outcome) { max_flow(platform.network, best) <= most }
   } by {
