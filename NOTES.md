@@ -1,12 +1,18 @@
 # Notes
 
 ## Open questions
+- **Must grouping save work on every platform?** SPEC.md says that most combinations avoid a
+  separate calculation. None does when items are side by side with nothing tighter before or behind
+  them, since any change in one of them changes the flow. Adding up such items' distributions would
+  be quick, but it's a different method from the groups that SPEC.md describes.
 - **What is a bottleneck?** SPEC.md doesn't say. Here it's an item that every narrowest cut across
   the platform passes through, so more capacity in that item alone would raise production. When two
   items in a row are equally tight, neither counts. Blaming the first of them would make the answer
-  depend on which end one looks from.
+  depend on which end one looks from. The alternative is to count every item on any narrowest cut.
 - **What is production recovered?** Here it's the change in average throughput when one upgrade is
   made and the others aren't. Cost and downtime for the work aren't considered.
+- **Should junctions have to be declared?** Here any new name makes one. So `train A` and `Train A`
+  are two, and if each has a route from the reservoir and to the export line, there's no warning.
 
 ## Rules that must always hold
 1. No item ever carries more than its capacity, or carries anything backward.

@@ -10,7 +10,7 @@ production that they recover.
 
 `--exact` prints every digit, and `-` in place of a file reads standard input. The exit code is 1
 for a mistake in the description, 2 for a wrong option or an unreadable file, and 3 if the report
-couldn't be written.
+couldn't be written. It's 141 if a reader such as `head` stops early.
 
 ## Describing a platform
 
@@ -85,13 +85,13 @@ exponentially. These rows of wells, separator trains and pumps had three capacit
 
 | Items | Combinations | Groups | Time |
 |-:|-:|-:|-:|
-| 16 | 43 million | 250,000 | 0.1 s |
+| 16 | 43 million | 240,000 | 0.1 s |
 | 20 | 3.5 billion | 11 million | 5 s |
 | 22 | 31 billion | 61 million | 30 s |
 
 Each upgrade takes about as long again, though they share the machine's cores. Items that never
 change cost little. Items side by side with nothing tighter before or behind them are the worst
-case, since each of their combinations is then a group.
+case, since each of their combinations is then a group: 15 such wells make 14 million groups.
 
 ## What's proved, and what's tested
 
@@ -125,8 +125,10 @@ They assume the claims of Stet's own libraries. So these are only tested:
 - Reading the description, including making each upgrade's changes to a copy of the platform.
 - Passing those platforms to the proved functions, putting each figure and name in its place in the
   report, and rounding and writing it.
-- The counts of combinations and groups, the warnings and the exit codes. The tests only check the
-  number of groups exactly in a few fixed cases.
+- The counts of combinations and groups, the warnings and the exit codes.
+- That grouping saves any work, since the claims would allow a group for each combination. On drawn
+  platforms, no groups are added by a line that's too wide to matter, or by an item that can't bring
+  anything to the export line (src/groups.tests).
 - That the calculation finishes, and doesn't crash. Indexes and overflow are checked at run time
   where they aren't proved, and a failed check stops the program.
 
