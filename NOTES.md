@@ -5,12 +5,6 @@
   separate calculation. None does when items are side by side with nothing tighter before or behind
   them, since any change in one of them changes the flow. Adding up such items' distributions would
   be quick, but it's a different method from the groups that SPEC.md describes.
-- **What is a bottleneck?** SPEC.md doesn't say. Here it's an item that every narrowest cut across
-  the platform passes through, so more capacity in that item alone would raise production. When two
-  items in a row are equally tight, neither counts. Blaming the first of them would make the answer
-  depend on which end one looks from. The alternative is to count every item on any narrowest cut.
-- **What is production recovered?** Here it's the change in average throughput when one upgrade is
-  made and the others aren't. Cost and downtime for the work aren't considered.
 - **Should junctions have to be declared?** Here any new name makes one. So `train A` and `Train A`
   are two, and if each has a route from the reservoir and to the export line, there's no warning.
 
@@ -24,6 +18,8 @@
 6. An upgrade gets credit only for extra flow that reaches the export line.
 
 ## Other rules
+- `--groups` counts the present platform's groups alone. Its line comes after any warnings, and has
+  no `barrels:` before it.
 - A capacity has up to 6 decimal places and is at most 9223372036854.775807. A chance has up to 16
   decimal places. Anything else is refused, and never rounded. Either may have an exponent, as in
   `1.2e4`.
@@ -39,6 +35,7 @@
 - An upgrade may give an item's capacities only once. To take an item out, change it to 0.
 - An item with no route from the reservoir or to the export line gets a warning on standard error,
   and the report is still printed.
+- A gain takes no account of the upgrade's cost, or of downtime for the work.
 - An upgrade that lowers the average gets a negative gain. Equal gains share a rank, and stay in the
   order that they were written.
 - An item that's never a bottleneck is left out of that table. The rest are in the order of their
