@@ -8,9 +8,10 @@ production that they recover.
     tmp/barrels examples/small.platform
     tmp/barrels --exact examples/north-field.platform
 
-`--exact` prints every digit, and `-` in place of a file reads standard input. The exit code is 1
-for a mistake in the description, 2 for a wrong option or an unreadable file, and 3 if the report
-couldn't be written. It's 141 if a reader such as `head` stops early.
+`--exact` prints every digit, and `-` in place of a file reads standard input. `--groups` also writes
+a line such as `Groups calculated: 8.` on standard error. The exit code is 1 for a mistake in the
+description, 2 for a wrong option or an unreadable file, and 3 if the report couldn't be written.
+It's 141 if a reader such as `head` stops early.
 
 ## Describing a platform
 
@@ -45,7 +46,7 @@ other.
 
 ## Reading the report
 
-    Combinations: 12. Groups calculated: 8.
+    Combinations: 12.
 
     Full production       10,000  bbl/d
     Average production  8,574.00  bbl/d

@@ -1,4 +1,4 @@
-// barrels [--exact] FILE
+// barrels [--exact] [--groups] FILE
 //
 // Reads the description of a platform, and prints a report on its production.
 import cli
@@ -12,6 +12,7 @@ import ./warnings
 data Options {
   file: cli.FileOrDash,  // the platform's description, or - for standard input
   exact: Bool,           // print every digit, without rounding
+  groups: Bool,          // also write the number of groups calculated, on standard error
 }
 
 Options is cli.Cli { file as "FILE" }
@@ -38,7 +39,11 @@ fn main() -> u8 {
   }
 
   output = report.report(described, if options.exact { :exact } else { :rounded })
-  io.with_stdout(print => print(output)) catch e {
+  if options.groups {
+    io.print_error("Groups calculated: {output.group_count.with_commas()}.")
+  }
+
+  io.with_stdout(print => print(output.text)) catch e {
     return report_error(3, "the report is incomplete: {e.text()}")
   }
 

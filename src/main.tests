@@ -16,7 +16,7 @@ fn with_tool(scene: fn()) {
 
 // These figures come from trying each combination, apart from the program.
 const small_report = """
-  Combinations: 12. Groups calculated: 8.
+  Combinations: 12.
 
   Full production       10,000  bbl/d
   Average production  8,574.00  bbl/d
@@ -50,6 +50,24 @@ test "the report on the small example, from a file or standard input" with scena
   })
 }
 
+test "--groups counts today's groups on standard error, and leaves the report alone"
+    with scenarios {
+  // Each pump has its own line, and each of the 2^10 combinations has its own level.
+  pumps = List.filled_by(10, n => {
+    "item P{n}: reservoir -> {n}: {1 << n} at 50%, 0 at 50%\nitem L{n}: {n} -> export: 999\n"
+  })
+
+  with_tool(() => {
+    expect run_command("--groups small")
+      == CommandResult { stdout: small_report, stderr: "Groups calculated: 8.\n" }
+    expect run_command("--groups -", input: pumps.join("")).stderr == "Groups calculated: 1,024.\n"
+    expect run_command(
+      "--groups -",
+      input: "item Pump: reservoir -> export: 6000 at 90%, 0 at 10%",
+    ).stderr == "Groups calculated: 2.\n"
+  })
+}
+
 // Each section's lines, with one space between their words.
 fn sections_of(report: Str) -> List<List<Text>> {
   report.split_text("\n\n")
@@ -64,13 +82,14 @@ test "a drawn description gets the model's report and warnings" (draft: Draft) w
   expect 1 <= groups <= combinations
   with_tool(() => {
     for is_exact in [false, true] {
-      ran = run_command(if is_exact { "--exact -" } else { "-" }, input: draft.text())
+      ran = run_command(if is_exact { "--exact --groups -" } else { "-" }, input: draft.text())
       sections = sections_of(ran.stdout)
       expect ran.exit_code == 0
       expect ran.stderr
         == model_report.warnings(draft).map(text => "barrels: warning: {text}\n").join("")
+          + if is_exact { "Groups calculated: {groups}.\n" } else { "" }
       expect sections[1..] == model_report.sections(draft, is_exact)
-      expect sections[0] == ["Combinations: {combinations}. Groups calculated: {groups}."]
+      expect sections[0] == ["Combinations: {combinations}."]
     }
   })
 }
@@ -98,9 +117,7 @@ test "an item that's cut off gets a warning, and the report is still printed" wi
     ran = run_command("-", input: "item P: reservoir -> exprot: 5")
     expect ran.stderr == "barrels: warning: nothing leads from \"P\" to the export line\n"
     expect ran.exit_code == 0
-      and ran.stdout.starts_with(
-        "Combinations: 1. Groups calculated: 1.\n\nFull production        0  bbl/d\n"
-      )
+      and ran.stdout.starts_with("Combinations: 1.\n\nFull production        0  bbl/d\n")
   })
 }
 

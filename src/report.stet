@@ -8,7 +8,10 @@ import ./figures { Precision, average_text, chance_text, level_text }
 import ./platform { Platform }
 import ./upgrades { Assessment }
 
-pub fn report(description: Description, precision: Precision) -> Text {
+// The count of the present platform's groups describes the method, so it's no part of the text.
+pub data Report { text: Text, group_count: Int }
+
+pub fn report(description: Description, precision: Precision) -> Report {
   today = Distribution.of(description.platform)
   var sections: List<Text> = [
     summary(today, description.unit, precision),
@@ -21,7 +24,7 @@ pub fn report(description: Description, precision: Precision) -> Text {
     sections.push(upgrade_table(ranked, description.unit, precision))
   }
 
-  sections.join("\n")
+  Report { text: sections.join("\n"), group_count: today.group_count }
 }
 
 fn summary(today: Distribution, unit: Str, precision: Precision) -> Text {
@@ -32,8 +35,7 @@ fn summary(today: Distribution, unit: Str, precision: Precision) -> Text {
   ]
 
   combinations = combination_count(today.platform).decimal().with_commas()
-  "Combinations: {combinations}. Groups calculated: {today.group_count.with_commas()}.\n\n"
-    + unicode.format_table(rows, [:left, :right])
+  "Combinations: {combinations}.\n\n" + unicode.format_table(rows, [:left, :right])
 }
 
 fn combination_count(platform: Platform) -> Integer {

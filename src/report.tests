@@ -1,4 +1,4 @@
-fn report_on(text: Str) -> Text { report(description.parse(text), :rounded) }
+fn report_on(text: Str) -> Text { report(description.parse(text), :rounded).text }
 
 test "an item that never holds back the flow isn't listed as a bottleneck" {
   text = report_on("item Pump: reservoir -> deck: 5 at 75%, 1 at 25%\nitem Line: deck -> export: 9")

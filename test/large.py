@@ -57,13 +57,14 @@ spare = item("P4", "suction", "discharge", 24000, keyword="add")
 today = in_stages([wells, trains, pumps, riser])
 upgraded = in_stages([wells, trains, pumps + [spare], riser])
 
-report = subprocess.run(
-    [os.environ["PROGRAM"], "--exact", "-"],
+ran = subprocess.run(
+    [os.environ["PROGRAM"], "--exact", "--groups", "-"],
     input="\n".join(lines),
-    stdout=subprocess.PIPE,
+    capture_output=True,
     text=True,
     check=True,
-).stdout
+)
+report = ran.stdout
 counts, summary, levels, _, upgrades = (
     [row.split() for row in section.splitlines()] for section in report.split("\n\n")
 )
@@ -72,5 +73,5 @@ assert {number(row[0]): number(row[1]) / 100 for row in levels[1:]} == today, re
 assert number(summary[1][2]) == average(today), report
 assert number(upgrades[1][2]) == average(upgraded) - average(today), report
 
-combinations, groups = number(counts[0][1]), number(counts[0][4])
+combinations, groups = number(counts[0][1]), number(ran.stderr.split()[2])
 assert combinations == 3**20 and groups < combinations / 100, report
