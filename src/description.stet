@@ -1,7 +1,7 @@
 // Reads an engineer's description of a platform. README.md gives the format.
 import decimal
 import unicode
-import ./network { Link, Rate, export_line, rate_places, reservoir }
+import ./network { Capacity, Link, export_line, rate_places, reservoir }
 import ./platform { Item, Platform, State, States, Upgrade }
 
 // The most decimal places at which 100% still fits in an Int.
@@ -220,7 +220,7 @@ fn in_lowest_terms(states: [State]) -> List<State> {
   states.map(state => State { ..state, weight: state.weight / divisor })
 }
 
-fn parse_capacity(text: Str) -> Rate {
+fn parse_capacity(text: Str) -> Capacity {
   if decimal.read(text, rate_places) is some(rate) and rate >= 0 { return rate }
   largest = decimal.text(Int.max_value(), rate_places)
   fail BadLine {

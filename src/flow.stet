@@ -107,7 +107,7 @@ fn trim(network: Network, cut: [Side], side: Side) -> List<Side> {
 }
 
 // How much more a link could move downstream over a cut, by carrying more or by carrying less back.
-fn room_over_cut(link: Link, capacity: Rate, rate: Rate, cut: [Side]) -> Int {
+fn room_over_cut(link: Link, capacity: Rate, rate: Rate, cut: [Side]) -> i128 {
   claim result == spare_over(cut, link, capacity, rate)
 
   match (cut[link.from], cut[link.to]) {
@@ -137,7 +137,7 @@ fn search(network: Network, capacities: [Rate], rates: [Rate], side: Side) -> Se
 
   start = own_end(side)
   other_side: Side = if side == :upstream { :downstream } else { :upstream }
-  at_start = Arrival { link: 0, room: Int.max_value(), order: proof_only(0) }
+  at_start = Arrival { link: 0, room: i128.max_value(), order: proof_only(0) }
   var cut = List.filled(network.junction_count(), other_side)
   var arrivals = List.filled(network.junction_count(), at_start)
   var queue: List<Size> = [start], done: Size = 0

@@ -44,7 +44,16 @@ test "equally narrow links give different first and last cuts" {
   }
 }
 
-test "the throughput may be more than any one rate can hold" {
+test "a link may carry more than an Int can hold" {
+  most = Rate(Int.max_value()) * 40
+  var line = Network.new()
+  line.add(Link { from: 0, to: 1 })
+  var flow = Flow.stopped(line)
+  _ = maximize(line, [most], edit flow)
+  expect flow == Flow { rates: [most], throughput: most }
+}
+
+test "the throughput may be more than any one capacity can hold" {
   most = Int.max_value()
   expect solve([(0, 1, most), (0, 1, most)]).0.throughput == i128(most) * 2
 }
@@ -54,7 +63,7 @@ test "the flow is possible, and as large as the model's" (drawn: List<(Junction,
   (flow, cuts) = solve(pipes.map(pipe => (pipe.from, pipe.to, pipe.capacity)))
   expect flow.throughput == model.max_flow(pipes)
 
-  var surplus = [0; 5]
+  var surplus = [i128(0); 5]
   for at, pipe in pipes {
     expect flow.rates[at] <= pipe.capacity
     surplus[pipe.from] -= flow.rates[at]

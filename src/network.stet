@@ -1,7 +1,9 @@
 // The shape of a platform: junctions, and the one-way links between them.
 
-// A rate of flow, in millionths of the engineer's unit.
-pub type Rate = Int where it >= 0
+// A rate of flow, in millionths of the engineer's unit. One item's capacity fits in an Int, but
+// those of several together may not.
+pub type Rate = i128 where it >= 0
+pub type Capacity = Int where it >= 0
 pub const rate_places = 6
 
 // Junctions are numbered from 0. Flow starts at the first, and is sold at the second.

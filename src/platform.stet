@@ -1,11 +1,11 @@
 // A platform: its network, and the capacities at which each item may be running.
 import ./fraction { Fraction }
-import ./network { Link, Network, Rate, Side }
+import ./network { Capacity, Link, Network, Rate, Side }
 import ./rules { is_cut, width }
 
 // A state's chance is its share of the weights of all the item's states.
 pub type Weight = Int where it > 0
-pub data State { capacity: Rate, weight: Weight }
+pub data State { capacity: Capacity, weight: Weight }
 pub type States = List<State> where it.size > 0
 
 pub data Item { name: Text, states: States }
