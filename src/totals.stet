@@ -1,0 +1,130 @@
+// The totals that some items' capacities can add up to, and the weight of each.
+//
+// Unlike items can make as many totals as combinations, and behind a tight separator only the
+// lowest few matter. So totals are found from the lowest up, and only as far as they're asked for.
+import big { Integer }
+import ./network { Rate }
+import ./platform { Item, State }
+
+// The weight of the items' combinations that come to this total or, if it needn't be exact, to
+// more.
+pub spec fn weight_of(items: [Item], total: Int, is_exact: Bool) -> Int {
+  claim result >= 0
+
+  last = items.last() else return Int(total == 0 or (total < 0 and not is_exact))
+  last.states.sum(state => {
+    state.weight * weight_of(items[..items.size - 1], total - state.capacity, is_exact)
+  })
+}
+
+pub spec fn can_make(items: [Item], total: Int) -> Bool { weight_of(items, total, true) > 0 }
+
+// This is the lowest total above the given one, or none if the items can't make more.
+pub spec fn is_next(items: [Item], total: Int, next: Rate?) -> Bool {
+  (next is not some(above) or (above > total and can_make(items, above))) and every other: Rate {
+    if other > total and can_make(items, other) { next is some(above) and above <= other }
+  }
+}
+
+pub data Step { total: Rate, weight: Integer, weight_or_more: Integer, next: Rate? }
+
+pub spec fn Step.is_right(self, items: [Item]) -> Bool {
+  @weight.value() == weight_of(items, @total, true)
+    and @weight_or_more.value() == weight_of(items, @total, false)
+    and is_next(items, @total, @next)
+}
+
+pub type Totals {
+  pub readonly items: List<Item>,
+  pub readonly lowest: Rate,
+  pub readonly highest: Rate,
+  // Those of the lowest totals, in order.
+  pub readonly steps: List<Step>,
+}
+  claim can_make(@items, @lowest)
+  claim every total: Rate {
+    if can_make(@items, total) { total >= @lowest }
+  }
+  claim every step in @steps { step.is_right(@items) }
+
+pub fn Totals.of(take items: List<Item>) -> Totals {
+  claim result.items == old items
+
+  var lowest: Rate = 0, highest: Rate = 0
+  for item in items {
+    lowest += item.lowest_capacity()
+    highest += item.highest_capacity()
+  }
+
+  Totals { items, lowest, highest, steps: [] }
+}
+
+// Returns the position of this total's step, and first works it out if need be.
+pub fn Totals.find(edit self, total: Rate) -> Size {
+  proved require can_make(@items, total)
+  claim @items == old @items
+  claim result < @steps.size and @steps[result].total == total
+
+  loop {
+    at = @steps.partition_point(step => step.total < total)
+    if at < @steps.size and @steps[at].total == total { return at }
+
+    // This starts again from the lowest, so it goes several times as far as before.
+    @steps = lowest_steps(@items, @highest, count: 4 * @steps.size + 4)
+  }
+}
+
+// The steps of the `count` lowest totals, or of all of them if there are no more than that.
+fn lowest_steps(items: [Item], highest: Rate, count: Size) -> List<Step> {
+  claim every step in result { step.is_right(items) }
+
+  // One more is needed, as the last one's next.
+  weights = lowest_weights(items, highest, count + 1)
+  totals = weights.keys().sorted()
+  var steps = List<Step>(), left = whole_weight(items)
+  for at, total in totals {
+    above = left.sub(weights[total])
+    next = totals.get(at + 1)
+    if next is none and not above.is_zero() { break }
+    steps.push(Step { total, weight: weights[total], weight_or_more: left, next })
+    left = above
+  }
+
+  steps
+}
+
+fn whole_weight(items: [Item]) -> Integer {
+  claim result.value() == weight_of(items, 0, false)
+
+  var product = Integer.from_int(1)
+  for item in items {
+    product = product.mul_int(item.states.sum(state => state.weight))
+  }
+
+  product
+}
+
+// Adds one item at a time, and keeps the weights of the `count` lowest totals so far.
+fn lowest_weights(items: [Item], highest: Rate, count: Size) -> Map<Rate, Integer> {
+  var weights = Map<Rate, Integer>(), limit = highest
+  weights[0] = Integer.from_int(1)
+  for item in items {
+    var sums = Map<Rate, Integer>()
+    for state in item.states { add_state(edit sums, weights, state) }
+
+    // A total that has been dropped could only have led to one above the limit.
+    limit += item.lowest_capacity()
+    if sums.size > count { limit = min(limit, sums.keys().sorted()[count - 1]) }
+    sums.retain((total, _) => total <= limit)
+    weights = sums
+  }
+
+  weights
+}
+
+fn add_state(edit sums: Map<Rate, Integer>, weights: Map<Rate, Integer>, state: State) {
+  for total, weight in weights {
+    edit sum = sums.get_or_insert(total + state.capacity, Integer.from_int(0))
+    sum = sum.add(weight.mul_int(state.weight))
+  }
+}
