@@ -45,11 +45,16 @@ pub type Network {
 
 pub fn Network.new() -> Network { Network { links: [], links_at: [[], []] } }
 
+pub fn Network.without_links(self) -> Network {
+  Network { links: [], links_at: List.filled(@links_at.size, List<Size>()) }
+}
+
 pub fn Network.junction_count(self) -> Size { @links_at.size }
 
 // Adds a link, along with any junctions up to its ends that the network doesn't have yet.
 pub fn Network.add(edit self, link: Link) {
   claim @links == old @links + [link]
+  claim @links_at.size == max(old @links_at.size, max(link.from, link.to) + 1)
 
   while @links_at.size <= max(link.from, link.to) { @links_at.push([]) }
   @links_at[link.from].push(@links.size)

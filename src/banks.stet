@@ -1,0 +1,56 @@
+// Items that run from the same junction to the same junction make a bank. To the flow, a bank is
+// one link with the total of their capacities. An item with no other beside it is a bank of one.
+import ./network { Link, Network, Rate }
+import ./platform { Item, Platform }
+
+pub type Banks {
+  pub readonly platform: Platform,
+  // This has the platform's junctions, and a link for each bank.
+  pub readonly network: Network,
+  // For each item, the position of its bank.
+  pub readonly bank_of: List<Size>,
+}
+  claim @network.links_at.size == @platform.network.links_at.size
+  claim @bank_of.size == @platform.items.size
+  claim every item, bank in @bank_of {
+    bank < @network.links.size and @network.links[bank] == @platform.network.links[item]
+  }
+
+pub fn Banks.of(take platform: Platform) -> Banks {
+  claim result.platform == old platform
+
+  var network = platform.network.without_links()
+  var bank_of = List<Size>(), positions = Map<Link, Size>()
+  for link in platform.network.links {
+    if not positions.has(link) {
+      positions[link] = network.links.size
+      network.add(link)
+    }
+
+    bank_of.push(positions[link])
+  }
+
+  Banks { platform, network, bank_of }
+}
+
+// Those of these items that are in the bank. They may be just the platform's first few.
+pub spec fn items_in(items: [Item], bank_of: [Size], bank: Int) -> [Item] {
+  last = items.last() else return []
+  earlier = items_in(items[..items.size - 1], bank_of, bank)
+  if bank_of.get(items.size - 1) is some(its_bank) and its_bank == bank {
+    earlier + [last]
+  } else {
+    earlier
+  }
+}
+
+pub spec fn Banks.items(self, bank: Int) -> [Item] { items_in(@platform.items, @bank_of, bank) }
+
+pub fn Banks.items_by_bank(self) -> List<List<Item>> {
+  claim result.size == @network.links.size
+  claim every bank, items in result { items == @items(bank) }
+
+  var found = List.filled(@network.links.size, List<Item>())
+  for at, item in @platform.items { found[@bank_of[at]].push(item) }
+  found
+}
