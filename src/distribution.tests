@@ -37,3 +37,10 @@ test "weights that outgrow an Int stay exact" {
     == Fraction { numerator: Integer.from_int(10).pow(30), denominator: total }
   expect levels[1].chance_of_at_least == Fraction { numerator: total, denominator: total }
 }
+
+test "wells straight to the export line take one group for each level" {
+  well = Machine { from: 0, to: 1, modes: [(4, 9), (3, 2), (0, 1)] }
+  found = Distribution.of(platform_of(List.filled(10, well)))
+  expect found.levels().size == 38
+  expect found.group_count == 38
+}
