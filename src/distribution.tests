@@ -1,4 +1,5 @@
-import ./model { Machine }
+import ./model { Machine, Modes }
+import ./network { Link }
 import ./samples { Sample, platform_of }
 
 fn odds_that(all: [model.Combination], holds: fn(model.Combination) -> Bool) -> Fraction {
@@ -43,4 +44,36 @@ test "wells straight to the export line take one group for each level" {
   found = Distribution.of(platform_of(List.filled(10, well)))
   expect found.levels().size == 38
   expect found.group_count == 38
+}
+
+// The platform with one item in place of all those that have the same link. Its capacities are the
+// totals that they can make.
+fn with_totals(machines: [Machine]) -> Platform {
+  var merged = Platform.new()
+  for link, alike in machines.group_by(machine => Link { from: machine.from, to: machine.to }) {
+    totals = Set.of(model.combinations(alike).map(one => one.pipes.sum(pipe => pipe.capacity)))
+    states = totals.keys().map(capacity => State { capacity, weight: 1 })
+    merged.add(link, Item { name: "Totals", states })
+  }
+
+  merged
+}
+
+// Another item beside one that's there, written at some place in the description.
+data Twin { beside: u8, place: u8, modes: Modes }
+type Twins = List<Twin> where it.size <= 4
+
+test "items side by side take no more groups than one item with their totals" (
+  sample: Sample,
+  twins: Twins,
+) {
+  var machines = sample.machines()
+  if machines.is_empty() { machines.push(Machine { from: 0, to: 1, modes: [(1, 1)] }) }
+  for twin in twins {
+    added = Machine { ..machines[Int(twin.beside) % machines.size], modes: twin.modes }
+    machines.insert(Int(twin.place) % (machines.size + 1), added)
+  }
+
+  expect Distribution.of(platform_of(machines)).group_count
+    <= Distribution.of(with_totals(machines)).group_count
 }
