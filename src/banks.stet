@@ -46,6 +46,13 @@ pub spec fn items_in(items: [Item], bank_of: [Size], bank: Int) -> [Item] {
 
 pub spec fn Banks.items(self, bank: Int) -> [Item] { items_in(@platform.items, @bank_of, bank) }
 
+// The total of those of these capacities that are in the bank.
+pub spec fn total_in(capacities: [Rate], bank_of: [Size], bank: Int) -> Int {
+  range_list(0, capacities.size).sum(at => {
+    if bank_of.get(at) is some(its_bank) and its_bank == bank { Int(capacities[at]) } else { 0 }
+  })
+}
+
 pub fn Banks.items_by_bank(self) -> List<List<Item>> {
   claim result.size == @network.links.size
   claim every bank, items in result { items == @items(bank) }

@@ -2,14 +2,17 @@
 part proofs/distribution, proofs/sums
 
 import big { Integer }
+import ./banks { Banks }
+import ./blocks { Block, weight_if_within, weight_within }
 import ./combinations {
   Combination, combinations, is_chance, total_weight, weight_where, weighted_flow,
 }
 import ./fraction { Fraction }
-import ./groups { Block, Group, Groups, Outcome, covers_once, has_outcome }
+import ./groups { Group, Groups, Outcome, covers_once, has_outcome }
 import ./network { Network, Rate, Side }
 import ./platform { Item, Platform, State, is_best, is_combination }
 import ./rules { is_cut, max_flow, width }
+import ./totals { whole_weight }
 
 // An outcome's chance is its weight divided by the total.
 pub type Distribution {
@@ -45,55 +48,30 @@ pub fn Distribution.of(platform: Platform) -> Distribution {
 
   var weights = Map<Outcome, Integer>(), group_count = 0
   var groups = Groups.of(platform)
+  spec banks = groups.banks
   while groups.next() is some(group) {
-    invariant groups.platform == platform
-    invariant every given in groups.given { given.is_right(platform) }
+    invariant groups.banks == banks
+    invariant every given in groups.given { given.is_right(banks) }
     invariant every outcome: Outcome {
-      weight_in(weights, outcome) == weight_of_groups(platform.items, groups.given, outcome)
+      weight_in(weights, outcome) == weight_of_groups(banks, groups.given, outcome)
     }
 
     invariant every given in groups.given { weights.has(given.outcome) }
     invariant every _, weight in weights { weight.value() > 0 }
 
-    proof block_has_weight(platform.items, group.block)
     edit weight = weights.get_or_insert(group.outcome, Integer.from_int(0))
-    weight = weight.add(block_weight(platform.items, group.block))
+    weight = weight.add(groups.weigh(group.block))
     group_count += 1
   }
 
   prove every outcome: Outcome {
-    weight_of_groups(platform.items, groups.given, outcome) == true_weight(platform, outcome)
+    weight_of_groups(banks, groups.given, outcome) == true_weight(platform, outcome)
   } by {
-    groups_give_true_weight(platform, groups.given, outcome)
+    groups_give_true_weight(banks, groups.given, outcome)
   }
 
-  everything = Block.everything(platform.items)
   proof combinations_are_possible(platform.items)
-  Distribution { platform, weights, total: block_weight(platform.items, everything), group_count }
-}
-
-// Items are independent, so this is the product of what the block allows of each item.
-fn block_weight(items: [Item], block: Block) -> Integer {
-  proved require block.floor.size == items.size
-  claim result.value() == weight_within(items, block)
-
-  // Big multiplications are slow, so factors are gathered in an Int for as long as they fit.
-  var product = Integer.from_int(1), gathered = 1
-  for at, item in items {
-    invariant product.value() * gathered == product_within(items[..at], block)
-
-    factor =
-      item.states.sum(state => if block.allows(at, state.capacity) { state.weight } else { 0 })
-    if gathered.checked_mul(factor) is some(more) {
-      gathered = more
-    } else {
-      product = product.mul_int(gathered)
-      gathered = factor
-    }
-  }
-
-  proof product_is_sum(items, block)
-  product.mul_int(gathered)
+  Distribution { platform, weights, total: whole_weight(platform.items), group_count }
 }
 
 pub spec fn Distribution.weight_that(self, holds: fn(Outcome) -> Bool) -> Int {

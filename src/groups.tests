@@ -7,10 +7,17 @@ import ./samples { Sample, platform_of }
 test "each combination is in one group, which has its flow and its bottlenecks" (sample: Sample) {
   machines = sample.machines()
   groups = Groups.of(platform_of(machines)).list()
+  links = Banks.of(platform_of(machines)).network.links
   for combination in model.combinations(machines) {
     pipes = combination.pipes
-    homes =
-      groups.filter(group => every at, pipe in pipes { group.block.allows(at, pipe.capacity) })
+    totals = links.map(link => {
+      pipes.filter(pipe => pipe.from == link.from and pipe.to == link.to).sum(pipe => pipe.capacity)
+    })
+
+    homes = groups.filter(group => every bank, floor in group.block.floor {
+      totals[bank] == floor or (totals[bank] > floor and not group.block.is_fixed[bank])
+    })
+
     expect homes.size == 1
     expect homes[0].outcome.throughput == model.max_flow(pipes)
     expect homes[0].outcome.is_bottleneck
@@ -18,21 +25,18 @@ test "each combination is in one group, which has its flow and its bottlenecks" 
   }
 }
 
-// The claims would allow a group for every combination. So the next two tests check that an item
+// The claims would allow a group for every combination. So the next three tests check that an item
 // doesn't divide the combinations where it makes no difference.
 type Placement = before | after | nowhere
 
-test "a line that's too wide to hold anything back adds no groups" (
-  sample: Sample,
-  placements: [Placement; 6],
-) {
-  plain = platform_of(sample.machines())
+// Puts a wide line before or after some items. Those with the same `line_of` share theirs.
+fn with_lines(plain: Platform, placements: [Placement], line_of: fn(Size) -> Size) -> Platform {
   line = Item { name: "Line", states: [State { capacity: 100, weight: 1 }] }
   var piped = Platform.new()
   for at, item in plain.items {
-    (link, middle) = (plain.network.links[at], plain.network.junction_count() + at)
+    (link, middle) = (plain.network.links[at], plain.network.junction_count() + line_of(at))
     (inlet, outlet) = (Link { ..link, to: middle }, Link { ..link, from: middle })
-    match placements[at] {
+    match placements[line_of(at)] {
       :before => {
         piped.add(inlet, line)
         piped.add(outlet, item)
@@ -45,7 +49,32 @@ test "a line that's too wide to hold anything back adds no groups" (
     }
   }
 
+  piped
+}
+
+test "a line that's too wide to hold anything back adds no groups" (
+  sample: Sample,
+  placements: [Placement; 6],
+) {
+  plain = platform_of(sample.machines())
+  bank_of = Banks.of(plain).bank_of
+  piped = with_lines(plain, placements, item => bank_of[item])
   expect Groups.of(piped).count() == Groups.of(plain).count()
+}
+
+test "an item's own line takes it out of its bank, and adds no groups beyond that" (
+  sample: Sample,
+  placements: [Placement; 6],
+) {
+  plain = platform_of(sample.machines())
+  links = plain.network.links
+  just_apart = List.filled_by(links.size, at => {
+    is_alone = links.count(link => link == links[at]) == 1
+    if is_alone or placements[at] == :nowhere { Placement.nowhere } else { Placement.before }
+  })
+
+  expect Groups.of(with_lines(plain, placements, item => item)).count()
+    == Groups.of(with_lines(plain, just_apart, item => item)).count()
 }
 
 test "an item that can't bring anything to the export line adds no groups" (
@@ -68,6 +97,17 @@ test "pumps behind a shut export line are never told apart" {
   pump = Machine { from: 0, to: 2, modes: [(1, 1), (2, 1), (3, 1)] }
   machines = List.filled(40, pump) + [Machine { from: 2, to: 1, modes: [(0, 1)] }]
   expect Groups.of(platform_of(machines)).count() == 1
+}
+
+test "totals that make no difference are never worked out" {
+  // These wells make 2^40 different totals.
+  wells = List.filled_by(40, n => "item W{n}: reservoir -> m: {1000 + (1 << n)} at 95%, 0 at 5%\n")
+  (rest, count) = each(
+    ("item Tight: m -> export: 500", 2),
+    ("item Elsewhere: reservoir -> export: 500", 1),
+    ("item In: reservoir -> x: 9e12\nitem On: x -> m: 9e12\nitem Out: m -> export: 8e12", 1),
+  )
+  expect Groups.of(description.parse(wells.join("") + rest).platform).count() == count
 }
 
 test "wells on their own flowlines to a tight separator are told apart by the first that runs" {

@@ -25,21 +25,6 @@ pub fn Item.highest_capacity(self) -> Rate {
   @states.map(state => state.capacity).max() else panic("an item has a state")
 }
 
-// The item's next capacity up from this one, if it has any.
-pub fn Item.capacity_above(self, capacity: Rate) -> Rate? {
-  claim if result is some(above) { above > capacity and @can_run_at(above) }
-  claim every state in @states {
-    state.capacity <= capacity or (result is some(above) and above <= state.capacity)
-  }
-
-  var next: Rate? = none
-  for state in @states {
-    if state.capacity > capacity { next = min(state.capacity, next else state.capacity) }
-  }
-
-  next
-}
-
 // Each item has the same position as its link in the network.
 pub type Platform { pub readonly network: Network, pub readonly items: List<Item> }
   claim @items.size == @network.links.size

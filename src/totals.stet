@@ -93,7 +93,7 @@ fn lowest_steps(items: [Item], highest: Rate, count: Size) -> List<Step> {
   steps
 }
 
-fn whole_weight(items: [Item]) -> Integer {
+pub fn whole_weight(items: [Item]) -> Integer {
   claim result.value() == weight_of(items, 0, false)
 
   var product = Integer.from_int(1)
