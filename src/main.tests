@@ -6,6 +6,7 @@ import ./model_report
 
 const small: [u8] = embed "../examples/small.platform"
 const north_field: [u8] = embed "../examples/north-field.platform"
+const cases = embed "../test/cases/"
 
 fn with_tool(scene: fn()) {
   scenarios.run(main, autostart: false, () => {
@@ -99,6 +100,25 @@ test "the larger example has no warnings, and a wider pipeline recovers nothing"
     ran = run_command("-", input: north_field)
     expect ran.exit_code == 0 and ran.stderr == ""
     expect ran.stdout.words().list().join(" ").ends_with("5 Wider pipeline 0.00 42,782.33")
+  })
+}
+
+fn case_file(name: Str) -> Text {
+  (_, contents) = cases.first_where(file => file.0 == name) else panic("there's no such case")
+  contents.utf8() else panic("a case is text")
+}
+
+// The owner gave these reports.
+test "platforms with many items side by side get their reports" with scenarios {
+  (name, arguments) = each(
+    ("equal-wells", "-"),
+    ("thirty-wells", "-"),
+    ("pumps-behind-separator", "-"),
+    ("scattered-bank", "--exact -"),
+  )
+  with_tool(() => {
+    ran = run_command(arguments, input: case_file("{name}.platform"))
+    expect ran == CommandResult { stdout: case_file("{name}.report") }
   })
 }
 
