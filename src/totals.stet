@@ -40,6 +40,7 @@ pub type Totals {
   pub readonly highest: Rate,
   // Those of the lowest totals, in order.
   pub readonly steps: List<Step>,
+  last_found: Size = 0,
 }
   claim can_make(@items, @lowest)
   claim every total: Rate {
@@ -60,18 +61,25 @@ pub fn Totals.of(take items: List<Item>) -> Totals {
 }
 
 // Returns the position of this total's step, and first works it out if need be.
-pub fn Totals.find(edit self, total: Rate) -> Size {
+pub inline fn Totals.find(edit self, total: Rate) -> Size {
   proved require can_make(@items, total)
   claim @items == old @items
   claim result < @steps.size and @steps[result].total == total
 
-  loop {
-    at = @steps.partition_point(step => step.total < total)
-    if at < @steps.size and @steps[at].total == total { return at }
+  // Most banks have the same floor as in the group before.
+  while not (@last_found < @steps.size and @steps[@last_found].total == total) { @search(total) }
+  @last_found
+}
 
-    // This starts again from the lowest, so it goes several times as far as before.
+fn Totals.search(edit self, total: Rate) {
+  claim @items == old @items
+
+  // This starts again from the lowest, so it goes several times as far as before.
+  if @steps.last() is not some(last) or last.total < total {
     @steps = lowest_steps(@items, @highest, count: 4 * @steps.size + 4)
   }
+
+  @last_found = @steps.partition_point(step => step.total < total)
 }
 
 // The steps of the `count` lowest totals, or of all of them if there are no more than that.
