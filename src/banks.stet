@@ -1,7 +1,11 @@
 // Items that run from the same junction to the same junction make a bank. To the flow, a bank is
 // one link with the total of their capacities. An item with no other beside it is a bank of one.
-import ./network { Link, Network, Rate }
-import ./platform { Item, Platform }
+part proofs/banks
+
+import ./network { Link, Network, Rate, Side }
+import ./platform { Item, Platform, is_combination }
+import ./rules { delivers, leads_over, surplus, width }
+import ./totals { can_make }
 
 pub type Banks {
   pub readonly platform: Platform,
@@ -21,7 +25,13 @@ pub fn Banks.of(take platform: Platform) -> Banks {
 
   var network = platform.network.without_links()
   var bank_of = List<Size>(), positions = Map<Link, Size>()
-  for link in platform.network.links {
+  for at, link in platform.network.links {
+    invariant network.links_at.size == platform.network.links_at.size and bank_of.size == at
+    invariant every known, bank in positions { network.links.get(bank) == known }
+    invariant every item, bank in bank_of {
+      network.links.get(bank) == platform.network.links[item]
+    }
+
     if not positions.has(link) {
       positions[link] = network.links.size
       network.add(link)
@@ -53,11 +63,26 @@ pub spec fn total_in(capacities: [Rate], bank_of: [Size], bank: Int) -> Int {
   })
 }
 
+// There's a rate for each item, and these are the banks' totals of them.
+pub spec fn Banks.adds_up(self, rates: [Rate], totals: [Rate]) -> Bool {
+  rates.size == @bank_of.size
+    and totals.size == @network.links.size
+    and every bank in 0..totals.size { totals[bank] == total_in(rates, @bank_of, bank) }
+}
+
 pub fn Banks.items_by_bank(self) -> List<List<Item>> {
   claim result.size == @network.links.size
   claim every bank, items in result { items == @items(bank) }
 
   var found = List.filled(@network.links.size, List<Item>())
-  for at, item in @platform.items { found[@bank_of[at]].push(item) }
+  for at, item in @platform.items {
+    invariant found.size == @network.links.size
+    invariant every bank, items in found {
+      items == items_in(@platform.items[..at], @bank_of, bank)
+    }
+
+    found[@bank_of[at]].push(item)
+  }
+
   found
 }
