@@ -1,10 +1,12 @@
 // A set of combinations that's easy to divide and to weigh.
+part proofs/blocks
+
 import big { Integer }
-import ./banks { Banks, total_in }
+import ./banks { Banks, items_in, total_in }
 import ./combinations { Combination, combinations }
 import ./network { Rate }
-import ./platform { is_combination }
-import ./totals { Totals, can_make }
+import ./platform { Item, State, is_combination }
+import ./totals { Totals, can_make, exactly_or_more, weight_of }
 
 // The combinations in which each bank's total is at its floor or, if it isn't fixed, anywhere above
 // that.
@@ -38,6 +40,16 @@ pub fn Block.everything(banks: Banks, totals: [Totals]) -> Block {
     if is_combination(banks.platform.items, capacities) { result.has(banks, capacities) }
   }
 
+  prove every capacities: List<Rate> {
+    every bank in 0..totals.size {
+      if is_combination(banks.platform.items, capacities) {
+        total_in(capacities, banks.bank_of, bank) >= totals[bank].lowest
+      }
+    }
+  } by {
+    banks.total_is_possible(capacities, bank)
+  }
+
   Block { floor: totals.map(bank => bank.lowest), is_fixed: List.filled(totals.size, false) }
 }
 
@@ -58,9 +70,17 @@ pub fn Block.weight(self, banks: Banks, edit totals: [Totals]) -> Integer {
   // Big multiplications are slow, so factors are gathered in an Int for as long as they fit.
   var product = Integer.from_int(1), gathered = 1
   for bank, floor in @floor {
+    invariant are_totals_of(banks, totals)
+    invariant product.value() * gathered
+      == bounds_of(banks, self).product(banks.platform.items, bank)
+    invariant product.value() > 0 and gathered > 0
+
     at = totals[bank].find(floor)
     step = totals[bank].steps[at]
     factor = if @is_fixed[bank] { step.weight } else { step.weight_or_more }
+    proof exactly_or_more(banks.items(bank), floor)
+    prove factor.value() == bounds_of(banks, self).factor(banks.platform.items, bank)
+      and factor.value() > 0
     if factor.to_int() is not some(small) {
       product = product.mul(factor)
     } else if gathered.checked_mul(small) is some(more) {
@@ -71,5 +91,6 @@ pub fn Block.weight(self, banks: Banks, edit totals: [Totals]) -> Integer {
     }
   }
 
+  proof product_is_weight(banks, self)
   product.mul_int(gathered)
 }

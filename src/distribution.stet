@@ -3,7 +3,7 @@ part proofs/distribution, proofs/sums
 
 import big { Integer }
 import ./banks { Banks }
-import ./blocks { Block, weight_if_within, weight_within }
+import ./blocks { combinations_are_possible, weight_if_within, weight_within }
 import ./combinations {
   Combination, combinations, is_chance, total_weight, weight_where, weighted_flow,
 }

@@ -138,8 +138,16 @@ pub proof fn flow_is_shared_out(
   prove delivers(banks.platform.network, capacities, rates, amount)
 }
 
-// In any combination, each bank's total is one that its items can make.
-pub proof fn total_can_be_made(items: [Item], capacities: [Rate], bank_of: [Size], bank: Int) {
+// In any combination, each bank's total is one that its items can make, and is a Rate.
+pub proof fn Banks.total_is_possible(self, capacities: [Rate], bank: Int) {
+  require is_combination(@platform.items, capacities)
+  claim can_make(@items(bank), total_in(capacities, @bank_of, bank))
+  claim Rate.of(total_in(capacities, @bank_of, bank)) is not none
+
+  total_can_be_made(@platform.items, capacities, @bank_of, bank)
+}
+
+proof fn total_can_be_made(items: [Item], capacities: [Rate], bank_of: [Size], bank: Int) {
   require is_combination(items, capacities), items.size <= bank_of.size
   claim can_make(items_in(items, bank_of, bank), total_in(capacities, bank_of, bank))
   claim 0 <= total_in(capacities, bank_of, bank) <= items.size * Int.max_value()

@@ -5,13 +5,6 @@ spec fn weight_of_groups(banks: Banks, groups: [Group], outcome: Outcome) -> Int
   groups.sum(group => if group.outcome == outcome { weight_within(banks, group.block) } else { 0 })
 }
 
-proof fn combinations_are_possible(items: [Item]) {
-  claim every one in combinations(items) { is_combination(items, one.capacities) }
-  claim every one in combinations(items) { one.weight > 0 }
-
-  if items.size > 0 { combinations_are_possible(items[..items.size - 1]) }
-}
-
 proof fn combination_is_listed(items: [Item], capacities: [Rate]) {
   require is_combination(items, capacities)
   claim any one in combinations(items) { one.capacities == capacities }

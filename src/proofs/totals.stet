@@ -2,7 +2,7 @@
 part of totals
 
 // A combination that makes a total or more makes either just that, or at least one more.
-proof fn exactly_or_more(items: [Item], total: Int) {
+pub proof fn exactly_or_more(items: [Item], total: Int) {
   claim weight_of(items, total, false)
     == weight_of(items, total, true) + weight_of(items, total + 1, false)
 
