@@ -4,13 +4,17 @@
 // narrowest cuts. A bank on neither cut could be any better and nothing would change, so all of its
 // totals stay in the group. A bank on a cut is fixed at its total, and the combinations in which it
 // makes more are set aside, to be divided in the same way.
+part proofs/groups
+
 import big { Integer }
-import ./banks { Banks }
+import ./banks { Banks, cut_is_as_wide, flow_is_shared_out, total_in }
 import ./blocks { Block, are_totals_of, weight_within }
-import ./flow { Flow, NarrowestCuts, maximize }
-import ./network { Network, Rate, Side, crosses }
+import ./flow { Flow, NarrowestCuts, is_outermost, is_part_of, maximize }
+import ./network { Network, Rate, Side, crosses, export_line }
 import ./platform { Item, Platform, is_combination }
-import ./rules { delivers, fills_a_cut, is_bottleneck, is_cut, is_maximum, leads_over, width }
+import ./rules {
+  delivers, fills_a_cut, is_bottleneck, is_cut, is_flow, is_maximum, leads_over, surplus, width,
+}
 import ./totals { Totals, is_next }
 
 // What an engineer would see in one combination.
@@ -142,6 +146,7 @@ pub Groups is Iterator {
 
     to_fix = banks_to_fix(@banks.network, @totals, current.block, cuts)
     for at, bank in to_fix {
+      invariant are_totals_of(@banks, @totals)
       invariant current.block.floor == whole.floor and current.flow == solved
       invariant every other in 0..whole.floor.size {
         current.block.is_fixed[other] == (whole.is_fixed[other] or to_fix[..at].has(other))
@@ -170,6 +175,14 @@ pub Groups is Iterator {
     )
     outcome = Outcome { throughput: current.flow.throughput, is_bottleneck: on_both_cuts }
     group = Group { block: current.block, outcome }
+    prove every capacities: List<Rate> {
+      if is_combination(@banks.platform.items, capacities) and group.block.has(@banks, capacities) {
+        has_outcome(@banks.platform.network, capacities, group.outcome)
+      }
+    } by {
+      combination_has_outcome(@banks, group, capacities, solved, outermost, cuts)
+    }
+
     @given = proof_only(@given + [group])
     group
   }
@@ -191,6 +204,17 @@ fn Pending.fix(edit self, banks: Banks, bank: Size, next_total: Rate?) -> Pendin
   }
 
   if @block.is_fixed[bank] { return none }
+
+  // No combination has a total between the floor and the next one.
+  prove every capacities: List<Rate> {
+    if is_combination(banks.platform.items, capacities)
+        and total_in(capacities, banks.bank_of, bank) > @block.floor[bank] {
+      next_total is some(total) and total <= total_in(capacities, banks.bank_of, bank)
+    }
+  } by {
+    banks.total_is_possible(capacities, bank)
+  }
+
   var better: Pending? = none
   if next_total is some(total) {
     var raised = copy self

@@ -5,6 +5,7 @@
 part proofs/totals
 
 import big { Integer }
+import ./combinations { Combination, combinations }
 import ./network { Rate }
 import ./platform { Item, State }
 
@@ -140,6 +141,7 @@ fn lowest_steps(items: [Item], highest: Rate, count: Size) -> List<Step> {
 
 pub fn whole_weight(items: [Item]) -> Integer {
   claim result.value() == weight_of(items, 0, false)
+  claim result.value() == combinations(items).sum(one => one.weight)
 
   var product = Integer.from_int(1)
   for at, item in items {
@@ -149,6 +151,7 @@ pub fn whole_weight(items: [Item]) -> Integer {
   }
 
   proof all_reach_zero(items, 0)
+  proof product_is_sum(items)
   product
 }
 

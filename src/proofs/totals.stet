@@ -70,6 +70,30 @@ spec fn product_of_weights(items: [Item]) -> Int {
   product_of_weights(items[..items.size - 1]) * last.states.sum(state => Int(state.weight))
 }
 
+proof fn all_are_extended(all: [Combination], states: [State]) {
+  claim all.flat_map(earlier => states.map(state => earlier.and_then(state))).sum(one => one.weight)
+    == all.sum(one => one.weight) * states.sum(state => Int(state.weight))
+
+  if all.last() is some(last) {
+    all_are_extended(all[..all.size - 1], states)
+    sum_scaled(
+      states,
+      last.weight,
+      state => Int(state.weight),
+      state => last.and_then(state).weight,
+    )
+  }
+}
+
+proof fn product_is_sum(items: [Item]) {
+  claim product_of_weights(items) == combinations(items).sum(one => one.weight)
+
+  if items.last() is some(last) {
+    product_is_sum(items[..items.size - 1])
+    all_are_extended(combinations(items[..items.size - 1]), last.states)
+  }
+}
+
 proof fn all_reach_zero(items: [Item], total: Int) {
   require total <= 0
   claim weight_of(items, total, false) == product_of_weights(items)

@@ -1,0 +1,86 @@
+// Why what's found for the banks holds for the items as they were written.
+part of groups
+
+// The items have the banks' maximum flow and the banks' narrowest cuts.
+proof fn items_match_banks(banks: Banks, capacities: [Rate], totals: [Rate], throughput: Int) {
+  require banks.adds_up(capacities, totals)
+  require is_maximum(banks.network, totals, throughput)
+  require fills_a_cut(banks.network, totals, throughput)
+  claim is_maximum(banks.platform.network, capacities, throughput)
+  claim fills_a_cut(banks.platform.network, capacities, throughput)
+  claim every link in banks.platform.network.links {
+    is_bottleneck(banks.platform.network, capacities, throughput, link)
+      == is_bottleneck(banks.network, totals, throughput, link)
+  }
+
+  written = banks.platform.network
+  prove every cut: List<Side> {
+    is_cut(written, cut) == is_cut(banks.network, cut)
+      and width(written.links, capacities, cut) == width(banks.network.links, totals, cut)
+  } by {
+    cut_is_as_wide(banks, capacities, totals, cut)
+  }
+
+  prove every flows: List<Rate> {
+    if delivers(banks.network, totals, flows, throughput) {
+      any rates: List<Rate> { delivers(written, capacities, rates, throughput) }
+    }
+  } by {
+    flow_is_shared_out(banks, capacities, totals, flows, throughput)
+  }
+
+  // No flow through the items could deliver more than a cut's width.
+  prove every cut: List<Side> {
+    every rates: List<Rate> {
+      if is_cut(written, cut) and is_flow(written, capacities, rates) {
+        surplus(written.links, rates, export_line) <= width(written.links, capacities, cut)
+      }
+    }
+  } by {
+    rules.cut_limits_flow(written, capacities, rates, cut)
+  }
+}
+
+proof fn combination_has_outcome(
+  banks: Banks,
+  group: Group,
+  capacities: [Rate],
+  solved: Flow,
+  outermost: NarrowestCuts,
+  cuts: NarrowestCuts,
+) {
+  require is_combination(banks.platform.items, capacities), group.block.has(banks, capacities)
+  require delivers(banks.network, group.block.floor, solved.rates, solved.throughput)
+  require is_cut(banks.network, outermost.first),
+    is_outermost(banks.network, group.block.floor, solved.rates, outermost.first, :upstream)
+  require is_cut(banks.network, outermost.last),
+    is_outermost(banks.network, group.block.floor, solved.rates, outermost.last, :downstream)
+  require is_part_of(banks.network, cuts.first, outermost.first),
+    is_part_of(banks.network, cuts.last, outermost.last)
+  require every bank, link in banks.network.links {
+    if leads_over(link, cuts.first) or leads_over(link, cuts.last) { group.block.is_fixed[bank] }
+  }
+
+  require group.outcome.throughput == solved.throughput
+  require group.outcome.is_bottleneck.size == banks.platform.network.links.size
+  require every item, link in banks.platform.network.links {
+    group.outcome.is_bottleneck[item]
+      == (leads_over(link, cuts.first) and leads_over(link, cuts.last))
+  }
+
+  claim has_outcome(banks.platform.network, capacities, group.outcome)
+
+  all_banks = range_list(0, banks.network.links.size)
+  totals = all_banks.map(bank => Rate.of(total_in(capacities, banks.bank_of, bank)) else 0)
+  prove every bank in 0..totals.size {
+    totals[bank] == total_in(capacities, banks.bank_of, bank)
+  } by {
+    banks.total_is_possible(capacities, bank)
+  }
+
+  flow.cuts_decide(banks.network, group.block.floor, totals, solved, outermost, cuts)
+  items_match_banks(banks, capacities, totals, solved.throughput)
+  prove every item, link in banks.platform.network.links {
+    banks.network.links[banks.bank_of[item]] == link
+  }
+}
