@@ -29,3 +29,12 @@ test "an upgrade only gets warnings about the items that it adds" {
       `in the upgrade "Backward", nothing leads from the reservoir to "Line"`,
     ]
 }
+
+test "a slipped capital in a junction's name gets a warning, though both halves are connected" {
+  expect warnings_for([
+    "item Well 1: reservoir -> train A: 10000",
+    "item Well 2: reservoir -> Train A: 2000",
+    "item Pump 1: train A -> export: 2000",
+    "item Pump 2: Train A -> export: 10000",
+  ]) == [`"train A" and "Train A" are different junctions, and differ only in capitals`]
+}
