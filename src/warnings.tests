@@ -38,3 +38,60 @@ test "a slipped capital in a junction's name gets a warning, though both halves 
     "item Pump 2: Train A -> export: 10000",
   ]) == [`"train A" and "Train A" are different junctions, and differ only in capitals`]
 }
+
+// The names in one row differ only in capitals from A to Z, and those in different rows don't.
+const spellings: List<List<Text>> = [
+  ["reservoir", "Reservoir", "RESERVOIR"],
+  ["export", "Export", "exporT"],
+  ["train A", "Train A", "train a"],
+  ["train B", "TRAIN B", "Train b"],
+  ["r\u{e9}cif [z]", "R\u{e9}cif [z]", "r\u{e9}cif [Z]"],
+  ["r\u{c9}cif [z]", "R\u{c9}cif [z]", "r\u{c9}cif [Z]"],
+  ["r\u{e9}cif \{z}", "R\u{e9}cif \{z}", "r\u{e9}cif \{Z}"],
+]
+
+type Row = Int where 0 <= it < 7
+type Column = Int where 0 <= it < 3
+data Name { row: Row, column: Column }
+type Names = List<Name> where it.size <= 8
+type NamesByUpgrade = List<Names> where it.size <= 3
+
+fn Name.text(self) -> Text { spellings[@row][@column] }
+
+// These items name each junction in turn, and leave none cut off.
+fn items_through(names: [Name], keyword: Str) -> List<Text> {
+  var lines: List<Text> = ["{keyword} {keyword}: reservoir -> hub: 1"]
+  for at, name in names {
+    lines.push("{keyword} {keyword} to {at}: hub -> {name.text()}: 1")
+    lines.push("{keyword} {keyword} from {at}: {name.text()} -> hub: 1")
+  }
+
+  lines + ["{keyword} {keyword} out: hub -> export: 1"]
+}
+
+// The spellings of each name that has several, if one of them isn't among the known ones.
+fn split_names(names: [Name], known: [Name]) -> List<List<Text>> {
+  List
+    .filled_by(spellings.size, row => Set.of(names.filter(name => name.row == row)).keys())
+    .filter(alike => alike.size > 1 and alike.any(name => not known.has(name)))
+    .map(alike => alike.map(name => name.text()))
+}
+
+test "each junction that capitals split gets one warning, where a spelling is first brought in" (
+  drawn: Names,
+  upgrades: NamesByUpgrade,
+) {
+  today = [Name { row: 0, column: 0 }, Name { row: 1, column: 0 }] + drawn
+  var lines = items_through(drawn, "item"), expected = split_names(today, known: [])
+  for at, added in upgrades {
+    lines += ["upgrade Plan {at}"] + items_through(added, "add")
+    expected += split_names(today + added, known: today).map(alike => ["Plan {at}"] + alike)
+  }
+
+  quoted = warnings(description.parse(lines.join("\n"))).map(warning => {
+    parts = warning.split('"').list()
+    List.filled_by(parts.size / 2, at => "{parts[2 * at + 1]}")
+  })
+
+  expect quoted.sorted() == expected.sorted()
+}
