@@ -5,8 +5,6 @@
   separate calculation. None does when items are side by side with nothing tighter before or behind
   them, since any change in one of them changes the flow. Adding up such items' distributions would
   be quick, but it's a different method from the groups that SPEC.md describes.
-- **Should junctions have to be declared?** Here any new name makes one. So `train A` and `Train A`
-  are two, and if each has a route from the reservoir and to the export line, there's no warning.
 
 ## Rules that must always hold
 1. No item ever carries more than its capacity, or carries anything backward.
@@ -36,6 +34,10 @@
 - An item with no route from the reservoir or to the export line gets a warning on standard error,
   and the report is still printed.
 - A gain takes no account of the upgrade's cost, or of downtime for the work.
+- Each set of junctions whose names differ only in capitals from A to Z gets one warning, which
+  quotes the spellings in the order that they were first written. `reservoir` and `export` count
+  even if no item names them. An upgrade gets a warning for each set that it adds a spelling to,
+  which quotes today's spellings too, and never another upgrade's.
 - An upgrade that lowers the average gets a negative gain. Equal gains share a rank, and stay in the
   order that they were written.
 - An item that's never a bottleneck is left out of that table. The rest are in the order of their

@@ -44,6 +44,11 @@ junctions as you like. CAPACITIES is one number for an item that never changes, 
 chances add up to exactly 100%. Numbers have no thousands separators. Items are independent of each
 other.
 
+Any new spelling makes a new junction. There's a warning on standard error if two junctions' names
+differ only in capital and small letters from A to Z, or if an item is cut off from the reservoir or
+the export line. **Other misspellings can go unnoticed,** and the report is then of a platform with
+that junction split in two.
+
 ## Reading the report
 
     Combinations: 12.

@@ -11,6 +11,7 @@ const certain = 100 * 10.pow(percent_places)
 pub data Description {
   unit: Text = "bbl/d",
   platform: Platform = Platform.new(),
+  junctions: List<Text> = ["reservoir", "export"],  // the names of today's junctions
   upgrades: List<Upgrade> = [],
 }
 
@@ -161,8 +162,17 @@ fn Parser.parse_link(edit self, text: Str) -> Link {
 
 // A junction gets its number when it's first mentioned.
 fn Parser.parse_junction(edit self, text: Str) -> Size {
+  name = parse_name(text, "a junction")
+  if @junctions.get(name) is some(number) { return number }
+  if edit @description.upgrades.last() is some(upgrade) {
+    upgrade.new_junctions.push(name)
+  } else {
+    @description.junctions.push(name)
+  }
+
   next_number = @junctions.size
-  @junctions.get_or_insert(parse_name(text, "a junction"), next_number)
+  @junctions[name] = next_number
+  next_number
 }
 
 fn parse_name(text: Str, owner: Str) -> Text {

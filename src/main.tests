@@ -141,6 +141,26 @@ test "an item that's cut off gets a warning, and the report is still printed" wi
   })
 }
 
+test "a slipped capital gets a warning, and the junctions stay apart" with scenarios {
+  with_tool(() => {
+    expect run_command("-", input: case_file("slipped-capital.platform")) == CommandResult {
+      stdout: case_file("slipped-capital.report"),
+      stderr: "barrels: warning: \"train A\" and \"Train A\" are different junctions, and differ "
+        + "only in capitals\n",
+    }
+  })
+}
+
+test "the warning names an upgrade that brings in a new spelling" with scenarios {
+  with_tool(() => {
+    expect run_command("-", input: case_file("tie-in.platform")) == CommandResult {
+      stdout: case_file("tie-in.report"),
+      stderr: "barrels: warning: in the upgrade \"Tie-in\", \"header\" and \"Header\" are different "
+        + "junctions, and differ only in capitals\n",
+    }
+  })
+}
+
 test "a mistake in the description exits with 1, and prints no figures" with scenarios {
   with_tool(() => {
     expect run_command("-", input: "\nitem P: reservoir -> export: 5 at 90%") == CommandResult {

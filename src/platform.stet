@@ -65,5 +65,6 @@ pub fn Platform.change_states(edit self, item: Size, take states: States) {
   @items[item].states = states
 }
 
-// A proposal, and the platform as it would be after that proposal alone.
-pub data Upgrade { name: Text, platform: Platform }
+// A proposal, and the platform as it would be after that proposal alone. `new_junctions` names
+// those that today's platform doesn't have.
+pub data Upgrade { name: Text, platform: Platform, new_junctions: List<Text> = [] }

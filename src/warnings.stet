@@ -1,19 +1,36 @@
-// Points out equipment that's cut off, which is often a misspelled junction. That isn't an error,
-// since a well may be waiting for the upgrade that connects it.
+// Points out equipment that's cut off, and junctions that differ only in capitals. Either is often
+// a misspelling. Neither is an error, since a well may be waiting for the upgrade that connects it.
 import ./description { Description }
 import ./network { Link, Network, export_line, reservoir }
 import ./platform { Platform }
 
 pub fn warnings(description: Description) -> List<Text> {
   today = description.platform
-  var found = cut_off(today, from_item: 0)
+  spellings = by_small_letters(description.junctions)
+  var found = spellings.filter_map((_, names) => clash(names)) + cut_off(today, from_item: 0)
   for upgrade in description.upgrades {
-    for warning in cut_off(upgrade.platform, from_item: today.items.size) {
+    clashes = by_small_letters(upgrade.new_junctions).filter_map((key, added) => {
+      clash(if spellings.get(key) is some(known) { known + added } else { added })
+    })
+
+    for warning in clashes + cut_off(upgrade.platform, from_item: today.items.size) {
       found.push("in the upgrade \"{upgrade.name}\", {warning}")
     }
   }
 
   found
+}
+
+fn by_small_letters(names: [Text]) -> Map<Text, List<Text>> {
+  names.group_by(name => name.lower_ascii())
+}
+
+// The warning for these spellings of one name, if there are several.
+fn clash(spellings: [Text]) -> Text? {
+  if spellings.size < 2 { return none }
+  quoted = spellings.map(name => "\"{name}\"")
+  listed = "{quoted[..quoted.size - 1].join(", ")} and {quoted[quoted.size - 1]}"
+  "{listed} are different junctions, and differ only in capitals"
 }
 
 fn cut_off(platform: Platform, from_item: Size) -> List<Text> {
