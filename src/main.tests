@@ -176,6 +176,16 @@ test "a mistake in the description exits with 1, and prints no figures" with sce
   })
 }
 
+test "an item can't be named as the tie's row is" with scenarios {
+  text = "item B: a -> export: 10\nitem (no single item): reservoir -> a: 10 at 50%, 5 at 50%\n"
+  with_tool(() => {
+    expect run_command("-", input: text) == CommandResult {
+      exit_code: 1,
+      stderr: "barrels: line 2: an item can't be named \"(no single item)\", which stands for a tie\n",
+    }
+  })
+}
+
 test "a wrong command line or a missing file exits with 2" with scenarios {
   with_tool(() => {
     expect run_command("x")
