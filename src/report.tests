@@ -1,3 +1,5 @@
+import ./drafts { Draft }
+
 fn report_on(text: Str) -> Text { report(description.parse(text), :rounded).text }
 
 test "an item that never holds back the flow isn't listed as a bottleneck" {
@@ -74,4 +76,26 @@ test "a junction is the same one when it's pasted with a no-break space" {
       + "item Well 2: reservoir -> train\u{a0}A: 2\nitem Pump 2: train\u{a0}A -> export: 10"
   )
   expect text.words().list().join(" ").contains("Full production 12 bbl/d")
+}
+
+fn refused_line(text: Str) -> Int? {
+  _ = description.parse(text) catch mistake { return mistake.line_number }
+  none
+}
+
+test "no item can take the name of a bottleneck row that isn't an item's" (drawn: Draft) {
+  draft = Draft { ..drawn, proposals: [] }
+  labels = report_on(draft.text())
+    .split_text("\n\n")
+    .list()[3]
+    .lines()[1..]
+    .map(row => row.cut_text("  ").0)
+  for label in labels.filter(label => not draft.today().any(item => item.name == label)) {
+    for spelling in ["{label}", "\u{200b} {label.replace(" ", "\u{a0} ")}\t"] {
+      for keyword in ["item", "upgrade U\nadd"] {
+        text = "{draft.text()}{keyword} {spelling}: reservoir -> export: 1"
+        expect refused_line(text) == text.lines().size
+      }
+    }
+  }
 }
