@@ -80,7 +80,7 @@ that junction split in two.
 - An item is a **bottleneck** when more capacity in it alone would raise production. Several can be
   at once, so the chances may add up to more than 100%. *And below full* is the chance that it's a
   bottleneck while production is being lost. *(no single item)* is a tie, as between two equally
-  tight items in a row.
+  tight items in a row, and no item may have that name.
 - An upgrade's **gain** is the change in average production if it's the only one made. To assess two
   together, put their lines in one upgrade.
 

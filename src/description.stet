@@ -2,7 +2,7 @@
 import decimal
 import unicode
 import ./network { Capacity, Link, export_line, rate_places, reservoir }
-import ./platform { Item, Platform, State, States, Upgrade }
+import ./platform { Item, Platform, State, States, Upgrade, tie_name }
 
 // The most decimal places at which 100% still fits in an Int.
 const percent_places = 16
@@ -133,6 +133,10 @@ fn Parser.current_upgrade(self) -> Size {
 }
 
 fn add_item(edit platform: Platform, link: Link, take item: Item) {
+  if item.name == tie_name {
+    fail BadLine { message: "an item can't be named \"{tie_name}\", which stands for a tie" }
+  }
+
   if platform.find_item(item.name) is not none {
     fail BadLine { message: "there's already an item named \"{item.name}\"" }
   }

@@ -10,6 +10,9 @@ pub type States = List<State> where it.size > 0
 
 pub data Item { name: Text, states: States }
 
+// The report has this in place of an item's name when no one item is to blame.
+pub const tie_name = "(no single item)"
+
 pub spec fn Item.can_run_at(self, capacity: Rate) -> Bool {
   any state in @states { state.capacity == capacity }
 }

@@ -5,7 +5,7 @@ import ./bottlenecks { usual_bottlenecks }
 import ./description { Description }
 import ./distribution { Distribution, Level }
 import ./figures { Precision, average_text, chance_text, level_text }
-import ./platform { Platform }
+import ./platform { Platform, tie_name }
 import ./upgrades { Assessment }
 
 // The count of the present platform's groups describes the method, so it's no part of the text.
@@ -61,7 +61,7 @@ fn bottleneck_table(today: Distribution, precision: Precision) -> Text {
   var rows: List<List<Text>> = [["Bottleneck", "Chance", "And below full"]]
   for bottleneck in usual_bottlenecks(today) {
     rows.push([
-      if bottleneck.item is some(at) { today.platform.items[at].name } else { "(no single item)" },
+      if bottleneck.item is some(at) { today.platform.items[at].name } else { tie_name },
       chance_text(bottleneck.chance, precision),
       chance_text(bottleneck.chance_below_full, precision),
     ])
