@@ -1,7 +1,7 @@
 #!/usr/bin/env python3
-"""Runs the built program on a platform with far too many combinations to try one by one.
+"""Runs the built program on platforms with far too many combinations to try one by one.
 
-The platform is a row of stages, so its exact distribution can also be found with no flows or
+Each platform is a row of stages, so its exact distribution can also be found with no flows or
 groups: capacities side by side add up, and the least of those in a row wins.
 """
 import operator
@@ -44,34 +44,41 @@ def number(text):
     return Fraction(text.replace(",", "").rstrip("%."))
 
 
-wells = [item(f"W{n}", "reservoir", "manifold", 10000 + 2000 * n) for n in range(7)]
-trains = [
-    combine(min, [item(f"H{n}", "manifold", n, 30000), item(f"L{n}", n, "suction", 28000)])
-    for n in range(4)
-]
-pumps = [item(f"P{n}", "suction", "discharge", 24000) for n in range(4)]
-riser = [item("Riser", "discharge", "export", 90000)]
-lines.append("upgrade Spare")
-spare = item("P4", "suction", "discharge", 24000, keyword="add")
+def check(well_rates):
+    lines.clear()
+    wells = [item(f"W{n}", "reservoir", "manifold", rate) for n, rate in enumerate(well_rates)]
+    trains = [
+        combine(min, [item(f"H{n}", "manifold", n, 30000), item(f"L{n}", n, "suction", 28000)])
+        for n in range(4)
+    ]
+    pumps = [item(f"P{n}", "suction", "discharge", 24000) for n in range(4)]
+    riser = [item("Riser", "discharge", "export", 90000)]
+    lines.append("upgrade Spare")
+    spare = item("P4", "suction", "discharge", 24000, keyword="add")
 
-today = in_stages([wells, trains, pumps, riser])
-upgraded = in_stages([wells, trains, pumps + [spare], riser])
+    today = in_stages([wells, trains, pumps, riser])
+    upgraded = in_stages([wells, trains, pumps + [spare], riser])
 
-ran = subprocess.run(
-    [os.environ["PROGRAM"], "--exact", "--groups", "-"],
-    input="\n".join(lines),
-    capture_output=True,
-    text=True,
-    check=True,
-)
-report = ran.stdout
-counts, summary, levels, _, upgrades = (
-    [row.split() for row in section.splitlines()] for section in report.split("\n\n")
-)
+    ran = subprocess.run(
+        [os.environ["PROGRAM"], "--exact", "--groups", "-"],
+        input="\n".join(lines),
+        capture_output=True,
+        text=True,
+        check=True,
+        timeout=120,
+    )
+    report = ran.stdout
+    counts, summary, levels, _, upgrades = (
+        [row.split() for row in section.splitlines()] for section in report.split("\n\n")
+    )
 
-assert {number(row[0]): number(row[1]) / 100 for row in levels[1:]} == today, report
-assert number(summary[1][2]) == average(today), report
-assert number(upgrades[1][2]) == average(upgraded) - average(today), report
+    assert {number(row[0]): number(row[1]) / 100 for row in levels[1:]} == today, report
+    assert number(summary[1][2]) == average(today), report
+    assert number(upgrades[1][2]) == average(upgraded) - average(today), report
 
-combinations, groups = number(counts[0][1]), number(ran.stderr.split()[2])
-assert combinations == 3**20 and groups < combinations / 100, report
+    combinations, groups = number(counts[0][1]), number(ran.stderr.split()[2])
+    assert combinations == 3 ** (len(wells) + 13) and groups < combinations / 100, report
+
+
+check([10000 + 2000 * n for n in range(7)])
+check([1000 + 100 * (n * 17 % 41) for n in range(40)])
