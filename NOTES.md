@@ -1,10 +1,7 @@
 # Notes
 
 ## Open questions
-- **Must grouping save work on every platform?** SPEC.md says that most combinations avoid a
-  separate calculation. None does when items are side by side with nothing tighter before or behind
-  them, since any change in one of them changes the flow. Adding up such items' distributions would
-  be quick, but it's a different method from the groups that SPEC.md describes.
+None.
 
 ## Rules that must always hold
 1. No item ever carries more than its capacity, or carries anything backward.
@@ -12,8 +9,11 @@
 3. Every combination of capacities is in exactly one group.
 4. A group's throughput is the most that can reach the export line, in each of its combinations,
    and its bottlenecks are the bottlenecks of each of them.
-5. The chances are exact: they're what trying every combination would give, and they add up to 100%.
+5. The chances are exact: they're what trying every combination of the items as written would give,
+   and they add up to 100%.
 6. An upgrade gets credit only for extra flow that reaches the export line.
+7. The work for items that run from the same junction to the same junction grows with the number of
+   totals that they can make, and not with their combinations. Each keeps its own bottleneck row.
 
 ## Other rules
 - `--groups` counts the present platform's groups alone. Its line comes after any warnings, and has

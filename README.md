@@ -86,24 +86,44 @@ that junction split in two.
 
 ## How large a platform can be
 
-One flow calculation settles a whole group of combinations, but the number of groups still grows
-exponentially. These rows of wells, separator trains and pumps had three capacities for each item:
+One flow calculation settles a whole group of combinations. Items that run from the same junction to
+the same junction are taken together as a *bank*, so their work grows with the number of different
+totals that they can make. Totals too high to make a difference aren't worked out. In these tables,
+each well, separator and pump has three capacities.
 
-| Items | Combinations | Groups | Time |
-|-:|-:|-:|-:|
-| 16 | 43 million | 240,000 | 0.1 s |
-| 20 | 3.5 billion | 11 million | 5 s |
-| 22 | 31 billion | 61 million | 30 s |
+| Platform | Combinations | Groups | Time |
+|-|-:|-:|-:|
+| 24 equal wells, straight to the export line | 282 billion | 115 | 0.004 s |
+| 30 unequal wells, two trains and three pumps | 9 × 10¹⁷ | 1,489 | 0.01 s |
+| The same with 40 wells, given to the nearest 100 | 5 × 10²² | 7,033 | 0.02 s |
+| The same with 40 wells, given to the nearest 1 | 5 × 10²² | 674,000 | 3 s |
 
+These shapes are still slow, and each further well or train multiplies the time:
+- **Routes side by side that each have a junction of their own,** with nothing tighter before or
+  behind them, such as wells on their own flowlines or trains of two separators. If a flowline never
+  holds its well back, leave it out, and the wells make a bank.
+- **A bank whose totals are nearly all different,** as when capacities have many decimal places.
+  Each total may be a level of its own, which takes memory too: 2.5 GB for the 14 wells below.
+
+| Platform | Combinations | Groups | Time |
+|-|-:|-:|-:|
+| 12 wells, each on its own flowline to the export line | 531,000 | 531,000 | 0.7 s |
+| 15 such wells | 14 million | 14 million | 16 s |
+| 8 trains of two separators | 43 million | 1.7 million | 1.3 s |
+| 10 such trains | 3.5 billion | 60 million | 75 s |
+| 12 wells given to 6 decimal places, straight to the export line | 531,000 | 531,000 | 2 s |
+| 14 such wells | 4.8 million | 4.8 million | 24 s |
+
+Banks that are side by side on different routes multiply their numbers of totals in the same way.
 Each upgrade takes about as long again, though they share the machine's cores. Items that never
-change cost little. Items side by side with nothing tighter before or behind them are the worst
-case, since each of their combinations is then a group: 15 such wells make 14 million groups.
+change cost little.
 
 ## What's proved, and what's tested
 
 Proved, for every platform, before or after an upgrade, whenever the calculation finishes:
 - No item carries more than its capacity or carries anything backward, and what enters a junction
-  leaves it (src/flow.stet).
+  leaves it. The flow is worked out a bank at a time (src/flow.stet), and in each combination it can
+  be shared out among the bank's items in that way (src/proofs/banks.stet).
 - Every combination is in exactly one group (src/groups.stet).
 - In each of a group's combinations, some flow brings the group's throughput to the export line, and
   no flow brings more. Its bottlenecks are just the items that every narrowest cut passes through.
@@ -123,8 +143,9 @@ Proved, for every platform, before or after an upgrade, whenever the calculation
 - Each upgrade is listed once, in the order of the exact gains, with equal ones in the order that
   they were written. Its rank is one more than the number of upgrades that gain more.
 
-src/rules.stet says what those claims mean by a flow and a bottleneck, and src/combinations.stet
-what they mean by trying every combination.
+Those claims are about the items as they were written, each with its own capacities. src/rules.stet
+says what they mean by a flow and a bottleneck, and src/combinations.stet what they mean by trying
+every combination.
 
 The proofs start from the platforms that the description was read into, and stop at exact fractions.
 They assume the claims of Stet's own libraries. So these are only tested:
@@ -133,12 +154,13 @@ They assume the claims of Stet's own libraries. So these are only tested:
   report, and rounding and writing it.
 - The counts of combinations and groups, the warnings and the exit codes.
 - That grouping saves any work, since the claims would allow a group for each combination. On drawn
-  platforms, no groups are added by a line that's too wide to matter, or by an item that can't bring
-  anything to the export line (src/groups.tests).
+  platforms, no groups are added by a line that's too wide to matter, unless it divides a bank, or
+  by an item that can't bring anything to the export line (src/groups.tests). Items side by side
+  take no more groups than one item with their totals would (src/distribution.tests).
 - That the calculation finishes, and doesn't crash. Indexes and overflow are checked at run time
   where they aren't proved, and a failed check stops the program.
 
 Drawn descriptions, of up to six items and five upgrades, are run from their text to the printed
 report, both rounded and exact. That's compared with the report of a model that tries every
-combination and every cut (src/model_report.tests). On a platform of 20 items, the built program's
-levels, average and a gain are compared with a different method (test/large.py).
+combination and every cut (src/model_report.tests). On platforms of 20 and 53 items, the built
+program's levels, average and a gain are compared with a different method (test/large.py).
