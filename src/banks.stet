@@ -28,9 +28,6 @@ pub fn Banks.of(take platform: Platform) -> Banks {
   for at, link in platform.network.links {
     invariant network.links_at.size == platform.network.links_at.size and bank_of.size == at
     invariant every known, bank in positions { network.links.get(bank) == known }
-    invariant every item, bank in bank_of {
-      network.links.get(bank) == platform.network.links[item]
-    }
 
     if not positions.has(link) {
       positions[link] = network.links.size
@@ -76,7 +73,6 @@ pub fn Banks.items_by_bank(self) -> List<List<Item>> {
 
   var found = List.filled(@network.links.size, List<Item>())
   for at, item in @platform.items {
-    invariant found.size == @network.links.size
     invariant every bank, items in found {
       items == items_in(@platform.items[..at], @bank_of, bank)
     }

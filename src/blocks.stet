@@ -79,8 +79,6 @@ pub fn Block.weight(self, banks: Banks, edit totals: [Totals]) -> Integer {
     step = totals[bank].steps[at]
     factor = if @is_fixed[bank] { step.weight } else { step.weight_or_more }
     proof exactly_or_more(banks.items(bank), floor)
-    prove factor.value() == bounds_of(banks, self).factor(banks.platform.items, bank)
-      and factor.value() > 0
     if factor.to_int() is not some(small) {
       product = product.mul(factor)
     } else if gathered.checked_mul(small) is some(more) {

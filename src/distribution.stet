@@ -50,7 +50,6 @@ pub fn Distribution.of(platform: Platform) -> Distribution {
   var groups = Groups.of(platform)
   spec banks = groups.banks
   while groups.next() is some(group) {
-    invariant groups.banks == banks
     invariant every given in groups.given { given.is_right(banks) }
     invariant every outcome: Outcome {
       weight_in(weights, outcome) == weight_of_groups(banks, groups.given, outcome)

@@ -59,6 +59,7 @@ pub fn Totals.of(take items: List<Item>) -> Totals {
 
   var lowest: Rate = 0, highest: Rate = 0
   for at, item in items {
+    // The lowest total so far has each item at its worst.
     invariant is_lowest(items[..at], lowest)
 
     proof lowest_adds_up(items[..at + 1], lowest, item.lowest_capacity())

@@ -70,6 +70,7 @@ proof fn surplus_is_the_same(banks: Banks, rates: [Rate], totals: [Rate], juncti
   claim surplus(banks.platform.network.links, rates, junction)
     == surplus(banks.network.links, totals, junction)
 
+  // What enters the junction is the same for items as for banks, and so is what leaves.
   surplus_is_in_less_out(banks.platform.network.links, rates, junction)
   surplus_is_in_less_out(banks.network.links, totals, junction)
   adds_up_by_bank(banks, rates, totals, link => link.to == junction)
@@ -103,11 +104,8 @@ proof fn shares_add_up(capacities: [Rate], bank_of: [Size], flows: [Rate], bank:
 
   if capacities.size > 0 {
     earlier = capacities[..capacities.size - 1]
-    shared = shares(capacities, bank_of, flows)
-    prove shared[..shared.size - 1] == shares(earlier, bank_of, flows)
     shares_add_up(earlier, bank_of, flows, bank)
     total_with_last(capacities, bank_of, bank)
-    total_with_last(shared, bank_of, bank)
   }
 }
 
@@ -156,10 +154,5 @@ proof fn total_can_be_made(items: [Item], capacities: [Rate], bank_of: [Size], b
     count = items.size - 1
     total_can_be_made(items[..count], capacities[..count], bank_of, bank)
     total_with_last(capacities, bank_of, bank)
-    if bank_of[count] == bank {
-      members = items_in(items, bank_of, bank)
-      prove members[..members.size - 1] == items_in(items[..count], bank_of, bank)
-      totals.made_with_a_state(members, total_in(capacities, bank_of, bank))
-    }
   }
 }

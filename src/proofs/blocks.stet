@@ -53,7 +53,6 @@ proof fn state_lowers_floor(bounds: Bounds, earlier: Combination, state: State) 
 
   item = earlier.capacities.size
   capacities = earlier.and_then(state).capacities
-  prove capacities[..item] == earlier.capacities
   prove every bank in 0..bounds.floor.size {
     total_in(capacities, bounds.bank_of, bank) - bounds.floor[bank]
       == total_in(earlier.capacities, bounds.bank_of, bank) - bounds.less(item, state).floor[bank]
@@ -133,11 +132,6 @@ proof fn factor_by_state(bounds: Bounds, items: [Item]) {
       state.weight * bounds.less(items.size - 1, state)
         .factor(items[..items.size - 1], bounds.bank_of[items.size - 1])
     })
-
-  item = items.size - 1
-  members = items_in(items, bounds.bank_of, bounds.bank_of[item])
-  prove members[..members.size - 1] == items_in(items[..item], bounds.bank_of, bounds.bank_of[item])
-  prove members.last() == items[item]
 }
 
 proof fn product_of_none(bounds: Bounds, items: [Item], count: Int) {

@@ -80,7 +80,4 @@ proof fn combination_has_outcome(
 
   flow.cuts_decide(banks.network, group.block.floor, totals, solved, outermost, cuts)
   items_match_banks(banks, capacities, totals, solved.throughput)
-  prove every item, link in banks.platform.network.links {
-    banks.network.links[banks.bank_of[item]] == link
-  }
 }

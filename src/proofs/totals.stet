@@ -43,20 +43,11 @@ proof fn higher_total_is_included(items: [Item], from: Int, total: Int) {
   if from < total { higher_total_is_included(items, from + 1, total) }
 }
 
-// The items make a total just when, for some state of the last, the others make the rest.
-pub proof fn made_with_a_state(items: [Item], total: Int) {
-  require items.size > 0
-  claim can_make(items, total) == any state in items[items.size - 1].states {
-    can_make(items[..items.size - 1], total - state.capacity)
-  }
-}
-
 proof fn none_below_zero(items: [Item], total: Int) {
   require total < 0
   claim not can_make(items, total)
 
   if items.last() is some(last) {
-    made_with_a_state(items, total)
     prove every state in last.states {
       not can_make(items[..items.size - 1], total - state.capacity)
     } by {
@@ -122,11 +113,9 @@ proof fn lowest_adds_up(items: [Item], lowest: Rate, capacity: Rate) {
   claim is_lowest(items, lowest + capacity)
 
   earlier = items[..items.size - 1]
-  made_with_a_state(items, lowest + capacity)
   prove every other: Rate {
     if can_make(items, other) { lowest + capacity <= other }
   } by {
-    made_with_a_state(items, other)
     if items[items.size - 1].states.first_where(state => can_make(earlier, other - state.capacity))
         is some(state) {
       if other < state.capacity { none_below_zero(earlier, other - state.capacity) }
