@@ -14,6 +14,12 @@ None.
 6. An upgrade gets credit only for extra flow that reaches the export line.
 7. The work for items that run from the same junction to the same junction grows with the number of
    totals that they can make, and not with their combinations. Each keeps its own bottleneck row.
+8. The plan for a budget is within it, has no two alternatives, and no other such plan is better. So
+   is each row of what less money would buy, at its own cost.
+9. A plan gets credit only for flow that reaches the export line: its average is exactly that of one
+   upgrade with all of its lines.
+10. The time for a budget follows the number of allowed plans, and not of all sets of upgrades.
+    Nothing is approximated.
 
 ## Other rules
 - `--groups` counts the present platform's groups alone. Its line comes after any warnings, and has
@@ -33,11 +39,22 @@ None.
 - An upgrade may give an item's capacities only once. To take an item out, change it to 0.
 - An item with no route from the reservoir or to the export line gets a warning on standard error,
   and the report is still printed.
-- A gain takes no account of the upgrade's cost, or of downtime for the work.
+- A gain takes no account of the upgrade's cost, or of downtime for the work. The ranking has every
+  upgrade, affordable or not.
+- A cost or a budget has a capacity's form and limits. A second cost in an upgrade is refused even
+  if it's the same, and a cost doesn't stand in for an `add` or `change` line.
+- With `--budget`, the first upgrade that has no cost is named, before any warning is given.
+- A `change` line makes its upgrade an alternative to others that change that item, even if it gives
+  the capacities that the item already has. It can't name an item that another upgrade adds.
+- The first row of what less money would buy is the best plan that costs 0, which needn't be
+  `nothing`. A double quote inside an upgrade's name is shown there as it is.
 - Each set of junctions whose names differ only in capitals from A to Z gets one warning, which
   quotes the spellings in the order that they were first written. `reservoir` and `export` count
   even if no item names them. An upgrade gets a warning for each set that it adds a spelling to,
   which quotes today's spellings too, and never another upgrade's.
+- With `--budget`, a set gets one more warning, after all the others, if two or more upgrades bring
+  in spellings of it and those aren't all the same. It quotes just the spellings that upgrades bring
+  in, once each and in written order, whether or not a plan could have those upgrades together.
 - An upgrade that lowers the average gets a negative gain. Equal gains share a rank, and stay in the
   order that they were written.
 - An item that's never a bottleneck is left out of that table. The rest are in the order of their
