@@ -2,7 +2,7 @@
 import decimal
 import unicode
 import ./network { Capacity, Link, export_line, rate_places, reservoir }
-import ./platform { Item, Platform, State, States, Upgrade, tie_name }
+import ./platform { Amount, Item, Platform, State, States, Upgrade, tie_name }
 
 // The most decimal places at which 100% still fits in an Int.
 const percent_places = 16
@@ -68,8 +68,9 @@ fn Parser.read_line(edit self, line: Str) {
     "upgrade" => @read_upgrade(rest)
     "add" => @read_add(rest)
     "change" => @read_change(rest)
+    "cost" => @read_cost(rest)
     else => fail BadLine {
-      message: "expected unit, item, upgrade, add or change, but found \"{keyword}\"",
+      message: "expected unit, item, upgrade, add, change or cost, but found \"{keyword}\"",
     }
   }
 }
@@ -125,6 +126,13 @@ fn Parser.read_change(edit self, text: Str) {
   item = platform.find_item(name) else fail BadLine { message: "there's no item named \"{name}\"" }
   platform.change_states(item, parse_states(states))
   @touched[upgrade].add(name)
+}
+
+fn Parser.read_cost(edit self, text: Str) {
+  edit upgrade = @description.upgrades.last()
+    else fail BadLine { message: "a cost comes after an upgrade line" }
+  if upgrade.cost is not none { fail BadLine { message: "this upgrade already has a cost" } }
+  upgrade.cost = parse_amount(text.trim(), "a cost")
 }
 
 fn Parser.current_upgrade(self) -> Size {
@@ -234,11 +242,14 @@ fn in_lowest_terms(states: [State]) -> List<State> {
   states.map(state => State { ..state, weight: state.weight / divisor })
 }
 
-fn parse_capacity(text: Str) -> Capacity {
-  if decimal.read(text, rate_places) is some(rate) and rate >= 0 { return rate }
+fn parse_capacity(text: Str) -> Capacity { parse_amount(text, "a capacity") }
+
+// Money is written as a capacity is, with the same limits.
+fn parse_amount(text: Str, kind: Str) -> Amount {
+  if decimal.read(text, rate_places) is some(amount) and amount >= 0 { return amount }
   largest = decimal.text(Int.max_value(), rate_places)
   fail BadLine {
-    message: "expected a capacity from 0 to {largest}, with up to {rate_places} decimal places, "
+    message: "expected {kind} from 0 to {largest}, with up to {rate_places} decimal places, "
       + "but found \"{text}\"",
   }
 }

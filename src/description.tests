@@ -33,7 +33,7 @@ test states_of {
 
 test complaint {
   "# nothing"                           => "0: there are no items"
-  "\npump P"                            => `2: expected unit, item, upgrade, add or change, but found "pump"`
+  "\npump P"                            => `2: expected unit, item, upgrade, add, change or cost, but found "pump"`
   "unit a\nunit b"                      => "2: the unit has already been given"
   "unit"                                => "1: the unit needs a name"
   "item P: a -> b"                      => "1: expected NAME: FROM -> TO: CAPACITIES"
@@ -90,6 +90,31 @@ test upgrade_complaint {
 
 expect upgrade_complaint("upgrade U\nitem Q: a -> b: 1")
   == "3: items come before the first upgrade, and an upgrade uses add or change"
+
+test "an upgrade may have a cost, anywhere among its lines" {
+  found = parse(
+    "{one_pump}upgrade First\ncost 1.5e3\nchange P: 1\n"
+      + "upgrade Between\nchange P: 1\n  cost\t0 \nadd Q: a -> b: 1\n"
+      + "upgrade None\nchange P: 1\n"
+      + "upgrade Last\nchange P: 1\ncost 9223372036854.775807"
+  )
+  costs: List<Amount?> = [1_500_000_000, 0, none, Int.max_value()]
+  expect found.upgrades.map(upgrade => upgrade.cost) == costs
+}
+
+test "a cost is a mistake if it's early, repeated or all that an upgrade has" {
+  expect upgrade_complaint("cost 1\nupgrade U") == "2: a cost comes after an upgrade line"
+  expect upgrade_complaint("upgrade U\ncost 0\nchange P: 1\ncost 0")
+    == "5: this upgrade already has a cost"
+  expect upgrade_complaint("upgrade U\ncost 1") == `0: the upgrade "U" has no add or change lines`
+}
+
+test "a cost is refused wherever a capacity would be" {
+  cost = each("", "-1", "0.0000001", "9223372036854.775808", "1,000", "1 000", "$5", "5 at 100%")
+  expect upgrade_complaint("upgrade U\ncost {cost}\nchange P: 1")
+    == "3: expected a cost from 0 to 9223372036854.775807, with up to 6 decimal places, "
+      + "but found \"{cost}\""
+}
 
 test "names that differ only in case are different, and an upgrade's may have a colon" {
   found = parse(

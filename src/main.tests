@@ -122,6 +122,13 @@ test "platforms with many items side by side get their reports" with scenarios {
   })
 }
 
+test "costs alone change nothing in the report" with scenarios {
+  with_tool(() => {
+    expect run_command("-", input: case_file("some-costs.platform"))
+      == CommandResult { stdout: case_file("some-costs.report") }
+  })
+}
+
 test "--exact prints every digit" with scenarios {
   pumps = List.filled_by(12, n => "item P{n}: reservoir -> export: 1 at 99.9%, 0 at 0.1%")
   with_tool(() => {

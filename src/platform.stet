@@ -68,6 +68,13 @@ pub fn Platform.change_states(edit self, item: Size, take states: States) {
   @items[item].states = states
 }
 
-// A proposal, and the platform as it would be after that proposal alone. `new_junctions` names
-// those that today's platform doesn't have.
-pub data Upgrade { name: Text, platform: Platform, new_junctions: List<Text> = [] }
+// An amount of money, in millionths as a capacity is.
+pub type Amount = Int where it >= 0
+
+// A proposal, and the platform as it would be after that proposal alone.
+pub data Upgrade {
+  name: Text,
+  platform: Platform,
+  new_junctions: List<Text> = [],  // the names of those that today's platform doesn't have
+  cost: Amount? = none,
+}
