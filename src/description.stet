@@ -33,8 +33,8 @@ pub fn parse(text: Str) -> Description fails Mistake {
     fail Mistake { line_number: none, message: "there are no items" }
   }
 
-  for at, upgrade in parser.description.upgrades {
-    if parser.touched[at].is_empty() {
+  for upgrade in parser.description.upgrades {
+    if upgrade.touched.is_empty() {
       fail Mistake {
         line_number: none,
         message: "the upgrade \"{upgrade.name}\" has no add or change lines",
@@ -49,8 +49,6 @@ type Parser {
   description: Description = Description {},
   has_unit: Bool = false,
   junctions: Map<Text, Size> = Map.of_pairs([("reservoir", reservoir), ("export", export_line)]),
-  // For each upgrade, the names of the items that it adds or changes.
-  touched: List<Set<Text>> = [],
 }
 
 fn Parser.read_line(edit self, line: Str) {
@@ -102,13 +100,12 @@ fn Parser.read_upgrade(edit self, text: Str) {
   todays_count = @description.platform.network.junction_count()
   @junctions.retain((_, number) => number < todays_count)
   @description.upgrades.push(Upgrade { name, platform: @description.platform })
-  @touched.push(Set())
 }
 
 fn Parser.read_add(edit self, text: Str) {
   upgrade = @current_upgrade()
   (link, item) = @parse_item(text)
-  @touched[upgrade].add(item.name)
+  @description.upgrades[upgrade].touched.add(item.name)
   add_item(edit @description.upgrades[upgrade].platform, link, item)
 }
 
@@ -118,14 +115,14 @@ fn Parser.read_change(edit self, text: Str) {
   parts = text.split(':').list()
   [name_text, states] = parts else fail BadLine { message: "expected NAME: CAPACITIES" }
   name = parse_name(name_text, "the item")
-  if @touched[upgrade].has(name) {
+  if @description.upgrades[upgrade].touched.has(name) {
     fail BadLine { message: "this upgrade has already given the capacities of \"{name}\"" }
   }
 
   edit platform = @description.upgrades[upgrade].platform
   item = platform.find_item(name) else fail BadLine { message: "there's no item named \"{name}\"" }
   platform.change_states(item, parse_states(states))
-  @touched[upgrade].add(name)
+  @description.upgrades[upgrade].touched.add(name)
 }
 
 fn Parser.read_cost(edit self, text: Str) {

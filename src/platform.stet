@@ -76,5 +76,6 @@ pub data Upgrade {
   name: Text,
   platform: Platform,
   new_junctions: List<Text> = [],  // the names of those that today's platform doesn't have
+  touched: Set<Text> = Set(),      // the names of the items that it adds or changes
   cost: Amount? = none,
 }

@@ -1,0 +1,39 @@
+// Makes several upgrades together. A plan's upgrades are given by their positions in the
+// description, in written order.
+import ./description { Description }
+import ./network { Link }
+import ./platform { Platform, Upgrade }
+
+// Whether they change the same item, or add items of the same name. An upgrade can only change
+// today's items, and can't add one of their names, so a name in common is one or the other.
+pub fn are_alternatives(one: Upgrade, other: Upgrade) -> Bool { one.touched.has_any(other.touched) }
+
+// The platform after all of these upgrades, of which no two are alternatives.
+pub fn platform_after(described: Description, chosen: [Size]) -> Platform {
+  today = described.platform
+  var platform = today, junctions = copy described.junctions
+  for position in chosen {
+    upgrade = described.upgrades[position]
+    alone = upgrade.platform
+    for at, item in today.items {
+      if upgrade.touched.has(item.name) { platform.change_states(at, alone.items[at].states) }
+    }
+
+    // Each upgrade has its own numbers for its new junctions, so they're matched by name.
+    names = described.junctions + upgrade.new_junctions
+    for at in today.items.size..alone.items.size {
+      from = number_of(names[alone.network.links[at].from], edit junctions)
+      to = number_of(names[alone.network.links[at].to], edit junctions)
+      platform.add(Link { from, to }, alone.items[at])
+    }
+  }
+
+  platform
+}
+
+// A junction gets its number when it's first mentioned.
+fn number_of(name: Str, edit junctions: List<Text>) -> Size {
+  if junctions.find_where(known => known == name) is some(number) { return number }
+  junctions.push(name)
+  junctions.size - 1
+}
