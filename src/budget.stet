@@ -56,13 +56,21 @@ fn Plan.extensions(self, upgrades: [Upgrade], budget: Amount) -> List<Plan> {
   var found = List<Plan>()
   first = if @chosen.last() is some(last) { last + 1 } else { 0 }
   for next in first..upgrades.size {
-    cost = upgrades[next].cost else panic("every upgrade has a cost")
+    cost = upgrades[next].known_cost()
     if cost > budget - @cost { continue }
     if @chosen.any(earlier => are_alternatives(upgrades[earlier], upgrades[next])) { continue }
     found.push(Plan { chosen: @chosen + [next], cost: @cost + cost })
   }
 
   found
+}
+
+// For each of a plan's upgrades, how far the average falls if that one alone is left out.
+pub fn losses(described: Description, prospect: Prospect) -> List<Fraction> {
+  chosen = prospect.plan.chosen
+  parallel.filled_by(chosen.size, at => {
+    prospect.average.minus(average_after(described, chosen[..at] + chosen[at + 1..]))
+  })
 }
 
 fn average_after(described: Description, chosen: [Size]) -> Fraction {

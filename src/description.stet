@@ -21,7 +21,7 @@ pub data Mistake { line_number: Int?, message: Text }
 // What's wrong with the line that's being read.
 data BadLine { message: Text }
 
-pub fn parse(text: Str) -> Description fails Mistake {
+pub fn parse(text: Str, needs_costs: Bool = false) -> Description fails Mistake {
   var parser = Parser {}
   for index, line in text.trim_prefix("\u{feff}").lines() {
     parser.read_line(line.trim()) catch bad {
@@ -38,6 +38,13 @@ pub fn parse(text: Str) -> Description fails Mistake {
       fail Mistake {
         line_number: none,
         message: "the upgrade \"{upgrade.name}\" has no add or change lines",
+      }
+    }
+
+    if needs_costs and upgrade.cost is none {
+      fail Mistake {
+        line_number: none,
+        message: "the upgrade \"{upgrade.name}\" has no cost, and --budget needs one",
       }
     }
   }
@@ -240,6 +247,12 @@ fn in_lowest_terms(states: [State]) -> List<State> {
 }
 
 fn parse_capacity(text: Str) -> Capacity { parse_amount(text, "a capacity") }
+
+pub fn parse_budget(text: Str) -> Amount fails Mistake {
+  parse_amount(text, "a budget") catch bad {
+    fail Mistake { line_number: none, message: bad.message }
+  }
+}
 
 // Money is written as a capacity is, with the same limits.
 fn parse_amount(text: Str, kind: Str) -> Amount {

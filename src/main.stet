@@ -1,4 +1,4 @@
-// barrels [--exact] [--groups] FILE
+// barrels [--exact] [--groups] [--budget AMOUNT] FILE
 //
 // Reads the description of a platform, and prints a report on its production.
 import cli
@@ -13,9 +13,10 @@ data Options {
   file: cli.FileOrDash,  // the platform's description, or - for standard input
   exact: Bool,           // print every digit, without rounding
   groups: Bool,          // also write the number of groups calculated, on standard error
+  budget: Text?,         // also choose the best upgrades that this much money buys
 }
 
-Options is cli.Cli { file as "FILE" }
+Options is cli.Cli { file as "FILE", budget as "--budget AMOUNT" }
 
 // Prints the message on standard error, and returns the code.
 fn report_error(exit_code: u8, message: Str) -> u8 {
@@ -24,12 +25,16 @@ fn report_error(exit_code: u8, message: Str) -> u8 {
 
 fn main() -> u8 {
   options = cli.read<Options>("barrels") catch e { return cli.report(e) }
+  budget = options.budget.map(amount => description.parse_budget(amount)) catch mistake {
+    return report_error(2, mistake.message)
+  }
+
   input = io.reader_or_stdin(options.file.path()).read_all() catch e {
     return report_error(2, "{e}")
   }
 
   text = input.utf8() else return report_error(1, "the description isn't UTF-8 text")
-  described = description.parse(text) catch mistake {
+  described = description.parse(text, needs_costs: budget is not none) catch mistake {
     place = if mistake.line_number is some(number) { "line {number}: " } else { "" }
     return report_error(1, "{place}{mistake.message}")
   }
@@ -38,7 +43,7 @@ fn main() -> u8 {
     Log.line("barrels: warning: {system.unquoted_line(warning)}")
   }
 
-  output = report.report(described, if options.exact { :exact } else { :rounded })
+  output = report.report(described, if options.exact { :exact } else { :rounded }, budget)
   if options.groups {
     io.print_error("Groups calculated: {output.group_count.with_commas()}.")
   }

@@ -129,6 +129,72 @@ test "costs alone change nothing in the report" with scenarios {
   })
 }
 
+// The owner gave these reports too.
+test "a budget gets today's report and then the best plan" with scenarios {
+  (name, arguments) = each(
+    ("pumps-budget", "--budget 1000 -"),
+    ("satellite", "--budget 70 -"),
+    ("tied-plans", "--budget 0.3 --exact -"),
+    ("nothing-gains", "--budget 100 -"),
+  )
+  with_tool(() => {
+    ran = run_command(arguments, input: case_file("{name}.platform"))
+    expect ran.exit_code == 0 and ran.stdout == case_file("{name}.report")
+  })
+}
+
+test "a description with no upgrades gets the empty plan" with scenarios {
+  text = "item P: reservoir -> export: 5"
+  with_tool(() => {
+    expect run_command("--budget 1.2345678e3 -", input: text) == CommandResult {
+      stdout: run_command("-", input: text).stdout + """
+
+        Budget        1,234.5678
+        Cost of plan           0
+        Gain                0.00  bbl/d
+        New average         5.00  bbl/d
+
+        Cost  Gain (bbl/d)  Best plan
+           0          0.00  nothing
+
+        """,
+    }
+  })
+}
+
+test "--groups still counts today's platform with a budget" with scenarios {
+  with_tool(() => {
+    expect run_command("--groups --budget 1000 -", input: case_file("pumps-budget.platform"))
+      == CommandResult {
+        stdout: case_file("pumps-budget.report"),
+        stderr: "Groups calculated: 8.\n",
+      }
+  })
+}
+
+test "with a budget, even of 0, an upgrade without a cost is a mistake" with scenarios {
+  with_tool(() => {
+    expect run_command("--budget {each(0, 1000)} -", input: case_file("some-costs.platform"))
+      == CommandResult {
+        exit_code: 1,
+        stderr: "barrels: the upgrade \"Spare pump\" has no cost, and --budget needs one\n",
+      }
+  })
+}
+
+test "a bad budget exits with 2, whatever the description has" with scenarios {
+  budget = each("-1", "0.0000001", "9223372036854.775808", "1,000", "lots")
+  with_tool(() => {
+    expect run_command("--budget {budget} small") == CommandResult {
+      exit_code: 2,
+      stderr: "barrels: expected a budget from 0 to 9223372036854.775807, with up to 6 decimal "
+        + "places, but found \"{budget}\"\n",
+    }
+
+    expect run_command("small --budget").exit_code == 2
+  })
+}
+
 test "--exact prints every digit" with scenarios {
   pumps = List.filled_by(12, n => "item P{n}: reservoir -> export: 1 at 99.9%, 0 at 0.1%")
   with_tool(() => {

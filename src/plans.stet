@@ -20,15 +20,24 @@ pub fn platform_after(described: Description, chosen: [Size]) -> Platform {
     }
 
     // Each upgrade has its own numbers for its new junctions, so they're matched by name.
-    names = described.junctions + upgrade.new_junctions
     for at in today.items.size..alone.items.size {
-      from = number_of(names[alone.network.links[at].from], edit junctions)
-      to = number_of(names[alone.network.links[at].to], edit junctions)
+      link = alone.network.links[at]
+      from = number_of(name_of(link.from, described.junctions, upgrade), edit junctions)
+      to = number_of(name_of(link.to, described.junctions, upgrade), edit junctions)
       platform.add(Link { from, to }, alone.items[at])
     }
   }
 
   platform
+}
+
+// An upgrade's new junctions are numbered after today's.
+fn name_of(junction: Size, todays: [Text], upgrade: Upgrade) -> Str {
+  if junction < todays.size {
+    todays[junction]
+  } else {
+    upgrade.new_junctions[junction - todays.size]
+  }
 }
 
 // A junction gets its number when it's first mentioned.

@@ -79,3 +79,7 @@ pub data Upgrade {
   touched: Set<Text> = Set(),      // the names of the items that it adds or changes
   cost: Amount? = none,
 }
+
+pub fn Upgrade.known_cost(self) -> Amount {
+  @cost else panic("with a budget, an upgrade that has no cost is refused")
+}

@@ -2,16 +2,18 @@
 import big { Integer }
 import unicode
 import ./bottlenecks { usual_bottlenecks }
+import ./budget { Prospect, best_plans, losses }
 import ./description { Description }
 import ./distribution { Distribution, Level }
-import ./figures { Precision, average_text, chance_text, level_text }
-import ./platform { Platform, tie_name }
+import ./figures { Precision, amount_text, average_text, chance_text, level_text }
+import ./fraction { Fraction }
+import ./platform { Amount, Platform, tie_name }
 import ./upgrades { Assessment }
 
 // The count of the present platform's groups describes the method, so it's no part of the text.
 pub data Report { text: Text, group_count: Int }
 
-pub fn report(description: Description, precision: Precision) -> Report {
+pub fn report(description: Description, precision: Precision, budget: Amount? = none) -> Report {
   today = Distribution.of(description.platform)
   var sections: List<Text> = [
     summary(today, description.unit, precision),
@@ -22,6 +24,10 @@ pub fn report(description: Description, precision: Precision) -> Report {
   if not description.upgrades.is_empty() {
     ranked = upgrades.rank(description.upgrades, today)
     sections.push(upgrade_table(ranked, description.unit, precision))
+  }
+
+  if budget is some(amount) {
+    sections += budget_tables(description, amount, today.average_throughput(), precision)
   }
 
   Report { text: sections.join("\n"), group_count: today.group_count }
@@ -82,4 +88,54 @@ fn upgrade_table(ranked: [Assessment], unit: Str, precision: Precision) -> Text 
   }
 
   unicode.format_table(rows, [:right, :left, :right, :right])
+}
+
+fn budget_tables(
+  description: Description,
+  budget: Amount,
+  average_today: Fraction,
+  precision: Precision,
+) -> List<Text> {
+  prospects = best_plans(description, budget)
+  best = prospects.last() else panic("any budget allows the empty plan")
+  rows: List<List<Text>> = [
+    ["Budget", amount_text(budget)],
+    ["Cost of plan", amount_text(best.plan.cost)],
+    ["Gain", average_text(best.average.minus(average_today), precision), description.unit],
+    ["New average", average_text(best.average, precision), description.unit],
+  ]
+
+  var tables: List<Text> = [unicode.format_table(rows, [:left, :right])]
+  if not best.plan.chosen.is_empty() { tables.push(plan_table(description, best, precision)) }
+  tables.push(less_money_table(description, prospects, average_today, precision))
+  tables
+}
+
+fn plan_table(description: Description, best: Prospect, precision: Precision) -> Text {
+  var rows: List<List<Text>> = [["In the plan", "Cost", "Lost without it ({description.unit})"]]
+  for at, loss in losses(description, best) {
+    upgrade = description.upgrades[best.plan.chosen[at]]
+    rows.push([upgrade.name, amount_text(upgrade.known_cost()), average_text(loss, precision)])
+  }
+
+  unicode.format_table(rows, [:left, :right, :right])
+}
+
+fn less_money_table(
+  description: Description,
+  prospects: [Prospect],
+  average_today: Fraction,
+  precision: Precision,
+) -> Text {
+  var rows: List<List<Text>> = [["Cost", "Gain ({description.unit})", "Best plan"]]
+  for prospect in prospects {
+    names = prospect.plan.chosen.map(at => "\"{description.upgrades[at].name}\"")
+    rows.push([
+      amount_text(prospect.plan.cost),
+      average_text(prospect.average.minus(average_today), precision),
+      if names.is_empty() { "nothing" } else { names.join(", ") },
+    ])
+  }
+
+  unicode.format_table(rows, [:right, :right, :left])
 }
