@@ -39,7 +39,9 @@ fn main() -> u8 {
     return report_error(1, "{place}{mistake.message}")
   }
 
-  for warning in warnings.warnings(described) {
+  var found = warnings.warnings(described)
+  if budget is not none { found += warnings.between_upgrades(described.upgrades) }
+  for warning in found {
     Log.line("barrels: warning: {system.unquoted_line(warning)}")
   }
 

@@ -234,6 +234,17 @@ test "the warning names an upgrade that brings in a new spelling" with scenarios
   })
 }
 
+test "a budget keeps today's warnings, and adds one for spellings in different upgrades"
+    with scenarios {
+  with_tool(() => {
+    today = run_command("-", input: case_file("nothing-gains.platform")).stderr
+    expect today.lines().size == 2 and not today.contains("Template")
+    expect run_command("--budget 0 -", input: case_file("nothing-gains.platform")).stderr
+      == "{today}barrels: warning: between upgrades, \"Template\" and \"template\" are different "
+        + "junctions, and differ only in capitals\n"
+  })
+}
+
 test "a mistake in the description exits with 1, and prints no figures" with scenarios {
   with_tool(() => {
     expect run_command("-", input: "\nitem P: reservoir -> export: 5 at 90%") == CommandResult {

@@ -2,7 +2,7 @@
 // a misspelling. Neither is an error, since a well may be waiting for the upgrade that connects it.
 import ./description { Description }
 import ./network { Link, Network, export_line, reservoir }
-import ./platform { Platform }
+import ./platform { Platform, Upgrade }
 
 pub fn warnings(description: Description) -> List<Text> {
   today = description.platform
@@ -19,6 +19,21 @@ pub fn warnings(description: Description) -> List<Text> {
   }
 
   found
+}
+
+// Upgrades only meet in a plan, where one may be meant to use a junction that another brings in.
+pub fn between_upgrades(upgrades: [Upgrade]) -> List<Text> {
+  var spellings = Map<Text, List<Text>>(), upgrade_counts = Map<Text, Int>()
+  for upgrade in upgrades {
+    for key, added in by_small_letters(upgrade.new_junctions) {
+      upgrade_counts.increment(key)
+      for name in added { spellings.get_or_insert(key, []).push_unique(name) }
+    }
+  }
+
+  spellings
+    .filter_map((key, names) => if upgrade_counts[key] > 1 { clash(names) } else { none })
+    .map(warning => "between upgrades, {warning}")
 }
 
 fn by_small_letters(names: [Text]) -> Map<Text, List<Text>> {

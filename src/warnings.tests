@@ -88,10 +88,53 @@ test "each junction that capitals split gets one warning, where a spelling is fi
     expected += split_names(today + added, known: today).map(alike => ["Plan {at}"] + alike)
   }
 
-  quoted = warnings(description.parse(lines.join("\n"))).map(warning => {
-    parts = warning.split('"').list()
-    List.filled_by(parts.size / 2, at => "{parts[2 * at + 1]}")
+  quoted = warnings(description.parse(lines.join("\n"))).map(quoted_in)
+  expect quoted.sorted() == expected.sorted()
+}
+
+fn quoted_in(warning: Text) -> List<Text> {
+  parts = warning.split('"').list()
+  List.filled_by(parts.size / 2, at => "{parts[2 * at + 1]}")
+}
+
+// Each upgrade adds a well at each of its junctions. Today's platform has "deck".
+fn quoted_between(upgrades: [Str]) -> List<Text> {
+  var text = "item Well: reservoir -> deck: 1\n"
+  for at, junctions in upgrades {
+    text.add("upgrade {at}\n")
+    for name in junctions.words() { text.add("add {name}: reservoir -> {name}: 1\n") }
+  }
+
+  between_upgrades(description.parse(text).upgrades).map(warning => quoted_in(warning).join(" "))
+}
+
+test quoted_between {
+  ["hub", "Hub"]                         => ["hub Hub"]
+  ["hub", "hub"]                         => []
+  ["hub Hub", "spur"]                    => []
+  ["hub Hub", "hub"]                     => ["hub Hub"]
+  ["HUB spur", "hub", "Spur HUB", "Hub"] => ["HUB hub Hub", "spur Spur"]
+  ["deck", "Deck", "Deck"]               => []
+  ["deck", "Deck", "DECK"]               => ["Deck DECK"]
+  ["r\u{e9}cif", "r\u{c9}cif"]           => []
+}
+
+test "a junction that two upgrades bring in with different capitals gets one more warning" (
+  drawn: Names,
+  upgrades: NamesByUpgrade,
+) {
+  today = [Name { row: 0, column: 0 }, Name { row: 1, column: 0 }] + drawn
+  var lines = items_through(drawn, "item"), brought_in = List<(Int, Name)>()
+  for at, added in upgrades {
+    lines += ["upgrade Plan {at}"] + items_through(added, "add")
+    brought_in += added.filter(name => not today.has(name)).map(name => (at, name))
+  }
+
+  disputed = brought_in.map(((_, name)) => name).filter(name => {
+    alike = brought_in.filter(((_, other)) => other.row == name.row)
+    alike.any(one => alike.any(other => one.0 != other.0 and one.1 != other.1))
   })
 
-  expect quoted.sorted() == expected.sorted()
+  quoted = between_upgrades(description.parse(lines.join("\n")).upgrades).map(quoted_in)
+  expect quoted.sorted() == split_names(disputed, known: []).sorted()
 }
