@@ -1,3 +1,4 @@
+import ./model_report
 import ./offers { Funds, Tender }
 
 // Each best plan's upgrades, for a platform whose one well has a wide line to the export.
@@ -51,45 +52,15 @@ test "a hundred upgrades take little time if money or alternatives allow few pla
   expect best_for(0, workovers) == ["9"]
 }
 
-// A set of upgrades, assessed as one upgrade with all of their lines. Its cost is in tenths.
-data Candidate { chosen: List<Size>, cost: Int, average: Fraction }
-
-fn candidates(tender: Tender) -> List<Candidate> {
-  tender.every_set().filter(chosen => not tender.has_alternatives(chosen)).map(chosen => {
-    as_one = description.parse(tender.text_as_one(chosen))
-    after = as_one.upgrades.first()?.platform else as_one.platform
-    cost = chosen.sum(at => Int(tender.offers[at].cost))
-    Candidate { chosen, cost, average: Distribution.of(after).average_throughput() }
-  })
-}
-
-// The ticket's rule, which narrows the field one step at a time.
-fn model_best(all: [Candidate], funds: Int) -> Candidate {
-  var field = all.filter(one => one.cost <= funds)
-  field = field.filter(one => field.all(other => other.average.compare(one.average) <= 0))
-  field = field.filter(one => field.all(other => other.cost >= one.cost))
-  field = field.filter(one => field.all(other => other.chosen.size >= one.chosen.size))
-  for position in 0..6 {
-    if field.any(one => one.chosen.has(position)) { field.retain(one => one.chosen.has(position)) }
-  }
-
-  [winner] = field else panic("the rule leaves no tie")
-  winner
-}
-
 type BatchSize = Int where 1 <= it <= 70
 
-test "the best plans are those that trying every set at every budget gives" (
+test "the best plans are the model's, however they fall into batches" (
   tender: Tender,
   funds: Funds,
   batch_size: BatchSize,
 ) {
-  all = candidates(tender)
-  var expected = List.filled_by(funds + 1, less => model_best(all, less))
-  expected.dedup()
   found = best_plans(description.parse(tender.text()), funds * 100_000, batch_size)
-  expect found == expected.map(one => Prospect {
-    plan: Plan { chosen: one.chosen, cost: one.cost * 100_000 },
-    average: one.average,
-  })
+  expect found.map(best => best.plan)
+    == model_report.best_by_budget(tender, funds)
+      .map(best => Plan { chosen: best.chosen, cost: best.cost * 100_000 })
 }

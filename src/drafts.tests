@@ -92,7 +92,7 @@ fn item_text(item: Equipment) -> Text {
   "{item.name}: {junctions[item.from]} -> {junctions[item.to]}: {modes_text(item.modes)}"
 }
 
-fn modes_text(modes: [Mode]) -> Text {
+pub fn modes_text(modes: [Mode]) -> Text {
   if modes is [only] { return decimal.text(only.rate, 6) }
   modes
     .map(mode => "{decimal.text(mode.rate, 6)} at {decimal.text(mode.chance, chance_places - 2)}%")

@@ -3,6 +3,7 @@ import server/scenarios { CommandResult, run_command, start_command, write_file 
 import ./drafts { Draft }
 import ./groups { Groups }
 import ./model_report
+import ./offers { Funds, Tender, tenths }
 
 const small: [u8] = embed "../examples/small.platform"
 const north_field: [u8] = embed "../examples/north-field.platform"
@@ -140,6 +141,20 @@ test "a budget gets today's report and then the best plan" with scenarios {
   with_tool(() => {
     ran = run_command(arguments, input: case_file("{name}.platform"))
     expect ran.exit_code == 0 and ran.stdout == case_file("{name}.report")
+  })
+}
+
+test "a drawn budget adds the model's tables to today's report" (tender: Tender, funds: Funds)
+    with scenarios {
+  with_tool(() => {
+    for is_exact in [false, true] {
+      arguments = if is_exact { "--exact -" } else { "-" }
+      today = run_command(arguments, input: tender.text()).stdout
+      ran = run_command("--budget {tenths(funds)} {arguments}", input: tender.text())
+      expect ran.exit_code == 0 and ran.stdout.starts_with("{today}\n")
+      expect sections_of(ran.stdout[today.size + 1..])
+        == model_report.budget_sections(tender, funds, is_exact)
+    }
   })
 }
 

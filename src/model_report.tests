@@ -3,9 +3,10 @@
 import big { Integer }
 import ./drafts { Draft, Equipment, Plan, chance_places }
 import ./model { Pipe }
+import ./offers { Tender, offer_name, tenths }
 
-// Every chance is a count of 10^-56, which is exact for up to eight items.
-const most_items = 8
+// Every chance is a count of 10^-63, which is exact for up to nine items.
+const most_items = 9
 const weight_places = chance_places * most_items
 
 fn ten_to(power: Int) -> Integer { Integer.from_int(10).pow(power) }
@@ -169,6 +170,67 @@ pub fn sections(draft: Draft, is_exact: Bool) -> List<List<Text>> {
 
   if not draft.proposals.is_empty() { all.push(upgrade_table(draft.plans(), cases, is_exact)) }
   all
+}
+
+// A set of upgrades that has no two alternatives. Its cost is in tenths.
+pub data Candidate { chosen: List<Size>, cost: Int, average: Integer }
+
+fn average_after(tender: Tender, chosen: [Size]) -> Integer {
+  weighted_sum(cases_of(tender.items_after(chosen)), case => case.flow)
+}
+
+// Narrows the field by one rule at a time.
+fn best_for(all: [Candidate], funds: Int) -> Candidate {
+  var field = all.filter(one => one.cost <= funds)
+  field = field.filter(one => field.all(other => other.average.compare(one.average) <= 0))
+  field = field.filter(one => field.all(other => other.cost >= one.cost))
+  field = field.filter(one => field.all(other => other.chosen.size >= one.chosen.size))
+  for position in field.flat_map(one => one.chosen).sorted() {
+    if field.any(one => one.chosen.has(position)) { field.retain(one => one.chosen.has(position)) }
+  }
+
+  [winner] = field else panic("the rules leave no tie")
+  winner
+}
+
+// Tries every set of upgrades at every budget up to this one.
+pub fn best_by_budget(tender: Tender, funds: Int) -> List<Candidate> {
+  all = tender.every_set().filter(chosen => not tender.has_alternatives(chosen)).map(chosen => {
+    cost = chosen.sum(at => Int(tender.offers[at].cost))
+    Candidate { chosen, cost, average: average_after(tender, chosen) }
+  })
+
+  var winners = List.filled_by(funds + 1, less => best_for(all, less))
+  winners.dedup()
+  winners
+}
+
+// The sections that a budget adds.
+pub fn budget_sections(tender: Tender, funds: Int, is_exact: Bool) -> List<List<Text>> {
+  (winners, today) = (best_by_budget(tender, funds), average_after(tender, []))
+  best = winners[winners.size - 1]
+  totals: List<Text> = [
+    "Budget {tenths(funds)}",
+    "Cost of plan {tenths(best.cost)}",
+    "Gain {rate(best.average.sub(today), is_exact)} bbl/d",
+    "New average {rate(best.average, is_exact)} bbl/d",
+  ]
+
+  var in_plan: List<Text> = ["In the plan Cost Lost without it (bbl/d)"]
+  for left_out in best.chosen {
+    lost = best.average.sub(average_after(tender, best.chosen.filter(at => at != left_out)))
+    cost = tenths(tender.offers[left_out].cost)
+    in_plan.push("{offer_name(left_out)} {cost} {rate(lost, is_exact)}")
+  }
+
+  var for_less: List<Text> = ["Cost Gain (bbl/d) Best plan"]
+  for winner in winners {
+    names = winner.chosen.map(at => "\"{offer_name(at)}\"").join(", ")
+    gain = rate(winner.average.sub(today), is_exact)
+    for_less.push("{tenths(winner.cost)} {gain} {if names == "" { "nothing" } else { names }}")
+  }
+
+  if best.chosen.is_empty() { [totals, for_less] } else { [totals, in_plan, for_less] }
 }
 
 // No route needs more steps than there are items.

@@ -1,11 +1,22 @@
 // Drawn descriptions whose upgrades have costs, and the ticket's rules for making them together.
 // They're drawn from few names and small numbers, so that upgrades often meet, clash and tie.
+import ./drafts { Equipment, Mode, modes_text }
 
 // Today's platform has the first three. The last two are new, and differ only in a capital.
 const junctions = ["reservoir", "export", "deck", "template", "Template"]
 const routes = [(0, 3), (3, 2), (3, 1), (0, 2), (2, 1), (0, 1), (0, 4), (4, 1), (4, 3), (2, 0)]
-const capacities = ["1", "2", "4", "2 at 50%, 0 at 50%", "4 at 75%, 1 at 25%", "0", "0.000001"]
-const todays_routes = ["reservoir -> deck", "deck -> export", "deck -> export"]
+const todays_routes = [(0, 2), (2, 1), (2, 1)]
+
+// Each state's rate in millionths, and its chance in percent.
+const capacities: List<List<(Int, Int)>> = [
+  [(1_000_000, 100)],
+  [(2_000_000, 100)],
+  [(4_000_000, 100)],
+  [(2_000_000, 50), (0, 50)],
+  [(4_000_000, 75), (1_000_000, 25)],
+  [(0, 100)],
+  [(1, 100)],
+]
 
 pub type Capacities = Int where 0 <= it < 7
 pub type Route = Int where 0 <= it < 10
@@ -28,6 +39,18 @@ pub fn tenths(count: Int) -> Text {
 // The names run backward, so that the order they're written in isn't that of the alphabet.
 pub fn offer_name(position: Int) -> Text { "Offer {9 - position}" }
 
+fn modes(drawn: Capacities) -> List<Mode> {
+  capacities[drawn].map(((rate, percent)) => Mode { rate, chance: percent * 100_000 })
+}
+
+fn equipment(name: Str, route: (Int, Int), drawn: Capacities) -> Equipment {
+  Equipment { name, from: route.0, to: route.1, modes: modes(drawn) }
+}
+
+fn item_text(item: Equipment) -> Text {
+  "{item.name}: {junctions[item.from]} -> {junctions[item.to]}: {modes_text(item.modes)}"
+}
+
 fn Work.item_name(self) -> Text {
   match self {
     :change(item, _) => "Old {item}"
@@ -37,23 +60,34 @@ fn Work.item_name(self) -> Text {
 
 fn Work.line(self) -> Text {
   match self {
-    :change(_, drawn) => "change {@item_name()}: {capacities[drawn]}\n"
-    :add(_, route, drawn) => {
-      (from, to) = routes[route]
-      "add {@item_name()}: {junctions[from]} -> {junctions[to]}: {capacities[drawn]}\n"
-    }
+    :change(_, drawn) => "change {@item_name()}: {modes_text(modes(drawn))}\n"
+    :add(_, route, drawn) => "add {item_text(equipment(@item_name(), routes[route], drawn))}\n"
   }
 }
 
 // An upgrade that gives an item's capacities twice is refused.
-fn Offer.lines(self) -> Text {
+fn Offer.distinct_works(self) -> List<Work> {
   var works: List<Work> = copy @works
   works.dedup_by(work => work.item_name())
-  works.map(work => work.line()).join("")
+  works
+}
+
+fn Offer.lines(self) -> Text { @distinct_works().map(work => work.line()).join("") }
+
+pub fn Tender.items_after(self, chosen: [Size]) -> List<Equipment> {
+  var items = List.filled_by(3, at => equipment("Old {at}", todays_routes[at], @today[at]))
+  for work in chosen.flat_map(at => @offers[at].distinct_works()) {
+    match work {
+      :change(item, drawn) => items[item].modes = modes(drawn)
+      :add(_, route, drawn) => items.push(equipment(work.item_name(), routes[route], drawn))
+    }
+  }
+
+  items
 }
 
 fn Tender.items_text(self) -> Text {
-  List.filled_by(3, at => "item Old {at}: {todays_routes[at]}: {capacities[@today[at]]}\n").join("")
+  @items_after([]).map(item => "item {item_text(item)}\n").join("")
 }
 
 pub fn Tender.text(self) -> Text {
