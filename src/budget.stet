@@ -1,17 +1,65 @@
 // Finds the best plans that a budget allows. Gains don't add up, so each allowed plan is worked out
 // in full. A set that isn't allowed is never added to, so the other sets take no time.
+part proofs/budget
+
 import parallel
+import ./combinations { total_weight, weighted_flow }
 import ./description { Description }
 import ./distribution { Distribution }
 import ./fraction { Fraction }
-import ./plans { are_alternatives, platform_after }
+import ./plans { are_alternatives, can_be_combined, platform_after, share_an_item }
 import ./platform { Amount, Upgrade }
 
 // `chosen` has the positions of the plan's upgrades, in written order.
 pub data Plan { chosen: List<Size>, cost: Amount }
 
+pub spec fn cost_of(upgrades: [Upgrade], chosen: [Size]) -> Int {
+  claim result >= 0
+
+  chosen.sum(position => Int(upgrades.get(position)?.cost else 0))
+}
+
+pub spec fn Plan.is_allowed(self, upgrades: [Upgrade], budget: Int) -> Bool {
+  can_be_combined(upgrades, @chosen) and @cost == cost_of(upgrades, @chosen) and @cost <= budget
+}
+
 // A plan, and the average throughput after it.
 pub data Prospect { plan: Plan, average: Fraction }
+
+// This is the average of the most that can reach the export line after these upgrades.
+pub spec fn is_average_after(average: Fraction, described: Description, chosen: [Size]) -> Bool {
+  opaque
+
+  platform_after(described, chosen) returns _
+    and if platform_after(described, chosen) returns after {
+      average.numerator.value() == weighted_flow(after)
+        and average.denominator.value() == total_weight(after)
+    }
+}
+
+pub spec fn Prospect.is_allowed(self, described: Description, budget: Int) -> Bool {
+  @plan.is_allowed(described.upgrades, budget)
+    and is_average_after(@average, described, @plan.chosen)
+}
+
+// The higher average wins. Ties go to the lower cost, then to fewer upgrades, and then to the plan
+// with the earliest-written upgrade that the other lacks.
+pub spec fn Prospect.beats(self, other: Prospect) -> Bool {
+  opaque
+
+  (mine, theirs) = (@plan, other.plan)
+  if @average.is_above(other.average) { return true }
+  if other.average.is_above(@average) { return false }
+  if mine.cost != theirs.cost { return mine.cost < theirs.cost }
+  if mine.chosen.size != theirs.chosen.size { return mine.chosen.size < theirs.chosen.size }
+  has_earliest(mine.chosen, theirs.chosen)
+}
+
+pub spec fn has_earliest(mine: [Size], theirs: [Size]) -> Bool {
+  any position in mine {
+    not theirs.has(position) and every other in theirs { position < other or mine.has(other) }
+  }
+}
 
 // Each plan that's the best for some budget up to this one, cheapest first. There may be too many
 // plans to keep, so they're worked out a batch at a time, and only the best so far are kept.
@@ -23,16 +71,81 @@ pub fn best_plans(
   require batch_size > 0
   require every upgrade in described.upgrades { upgrade.cost is not none }
 
+  // Each is within the budget, has no two alternatives, and has its true cost and average.
+  claim every best in result { best.is_allowed(described, budget) }
+
+  // Each is the best for every budget from its own cost up to the next one's, or up to this budget.
+  claim result.size > 0 and result[0].plan.cost == 0 and is_cheapest_first(result)
+  claim every rival: Prospect {
+    every at, best in result {
+      if rival.is_allowed(described, budget)
+          and (at == result.size - 1 or rival.plan.cost < result[at + 1].plan.cost) {
+        not rival.beats(best)
+      }
+    }
+  }
+
   var best = List<Prospect>(), waiting: List<Plan> = [Plan { chosen: [], cost: 0 }]
   while not waiting.is_empty() {
+    invariant every plan in waiting { plan.is_allowed(described.upgrades, budget) }
+    invariant every kept in best { kept.is_allowed(described, budget) }
+    invariant is_cheapest_first(best)
+    invariant (any kept in best { kept.plan.cost == 0 })
+      or waiting == [Plan { chosen: [], cost: 0 }]
+    invariant every rival: Prospect {
+      if rival.is_allowed(described, budget) {
+        is_matched(rival, best) or is_ahead(rival.plan, waiting)
+      }
+    }
+
     // The best so far are sorted again with each batch, so a batch is at least as large.
     batch = next_batch(described.upgrades, budget, edit waiting, max(batch_size, best.size))
     prospects =
       parallel.map(batch, plan => Prospect { plan, average: average_after(described, plan.chosen) })
+    spec all = best + prospects
+    prove every one in all { one.is_allowed(described, budget) }
+    prove every rival: Prospect {
+      if rival.is_allowed(described, budget) and batch.has(rival.plan) { is_matched(rival, all) }
+    } by {
+      prove every one in prospects {
+        if one.plan == rival.plan { not rival.beats(one) }
+      } by {
+        same_plan_ties(described, budget, rival, one)
+      }
+    }
+
+    prove every rival: Prospect {
+      if rival.is_allowed(described, budget) {
+        is_matched(rival, all) or is_ahead(rival.plan, waiting)
+      }
+    }
+
     best = worth_buying(best + prospects)
+    proof matches_carry_over(all, best)
+  }
+
+  prove every rival: Prospect {
+    every at in 0..best.size {
+      if rival.is_allowed(described, budget)
+          and (at == best.size - 1 or rival.plan.cost < best[at + 1].plan.cost) {
+        not rival.beats(best[at])
+      }
+    }
+  } by {
+    dearest_affordable_is_best(best, rival, at)
   }
 
   best
+}
+
+// Each costs more than those before it, and is better than them.
+pub spec fn is_cheapest_first(prospects: [Prospect]) -> Bool {
+  every later in 0..prospects.size {
+    every earlier in 0..later {
+      prospects[earlier].plan.cost < prospects[later].plan.cost
+        and prospects[later].beats(prospects[earlier])
+    }
+  }
 }
 
 // Takes some of the waiting plans, and puts their extensions in their place.
@@ -42,8 +155,24 @@ fn next_batch(
   edit waiting: List<Plan>,
   most: Size,
 ) -> List<Plan> {
+  proved require every plan in waiting { plan.is_allowed(upgrades, budget) }
+  claim every plan in waiting { plan.is_allowed(upgrades, budget) }
+  claim every plan in result { plan.is_allowed(upgrades, budget) }
+  claim if most > 0 and (old waiting).last() is some(first) { result.has(first) }
+  claim every plan: Plan {
+    if plan.is_allowed(upgrades, budget) and is_ahead(plan, old waiting) {
+      result.has(plan) or is_ahead(plan, waiting)
+    }
+  }
+
   var batch = List<Plan>()
   while batch.size < most and waiting.pop() is some(plan) {
+    invariant if batch.is_empty() {
+      waiting == old waiting
+    } else {
+      (old waiting).last() == batch[0]
+    }
+
     waiting.append(plan.extensions(upgrades, budget))
     batch.push(plan)
   }
@@ -53,9 +182,40 @@ fn next_batch(
 
 // The allowed plans that have these upgrades and then one more that's written later.
 fn Plan.extensions(self, upgrades: [Upgrade], budget: Amount) -> List<Plan> {
+  proved require @is_allowed(upgrades, budget)
+  claim every plan in result { plan.is_allowed(upgrades, budget) }
+  claim every plan: Plan {
+    if plan.is_allowed(upgrades, budget) and @chosen.is_prefix_of(plan.chosen) {
+      plan == self or is_ahead(plan, result)
+    }
+  }
+
   var found = List<Plan>()
   first = if @chosen.last() is some(last) { last + 1 } else { 0 }
   for next in first..upgrades.size {
+    invariant every plan in found { plan.is_allowed(upgrades, budget) }
+    invariant every plan: Plan {
+      if plan.is_allowed(upgrades, budget)
+          and @chosen.is_prefix_of(plan.chosen)
+          and plan.chosen.size > @chosen.size
+          and plan.chosen[@chosen.size] < next {
+        is_ahead(plan, found)
+      }
+    }
+
+    prove every plan: Plan {
+      if plan.is_allowed(upgrades, budget)
+          and @chosen.is_prefix_of(plan.chosen)
+          and plan.chosen.size > @chosen.size
+          and plan.chosen[@chosen.size] == next {
+        (@chosen + [next]).is_prefix_of(plan.chosen)
+          and @cost + (upgrades[next].cost else 0) <= budget
+          and every earlier in @chosen { not share_an_item(upgrades[earlier], upgrades[next]) }
+      }
+    } by {
+      start_costs_no_more(upgrades, plan.chosen, @chosen.size)
+    }
+
     cost = upgrades[next].known_cost()
     if cost > budget - @cost { continue }
     if @chosen.any(earlier => are_alternatives(upgrades[earlier], upgrades[next])) { continue }
@@ -74,26 +234,47 @@ pub fn losses(described: Description, prospect: Prospect) -> List<Fraction> {
 }
 
 fn average_after(described: Description, chosen: [Size]) -> Fraction {
+  claim is_average_after(result, described, chosen)
+
   Distribution.of(platform_after(described, chosen)).average_throughput()
 }
 
 // Those that are better than all the others that cost no more, cheapest first.
 fn worth_buying(take prospects: List<Prospect>) -> List<Prospect> {
+  proved require every one in prospects { is_ascending(one.plan.chosen) }
+  claim every one in result { (old prospects).has(one) }
+  claim is_cheapest_first(result)
+  claim every one in old prospects { is_matched(one, result) }
+
   prospects.sort_by(prospect => prospect.plan.cost)
   var kept = List<Prospect>()
-  for prospect in prospects {
+  for at, prospect in prospects {
+    invariant every one in kept { prospects[..at].has(one) }
+    invariant is_cheapest_first(kept)
+    invariant every one in prospects[..at] { is_matched(one, kept) }
+
+    spec before = kept
+    proof order_is_consistent(prospect, prospect, prospect)
     if kept.last() is some(last) {
       if not prospect.is_better_than(last) { continue }
       if prospect.plan.cost == last.plan.cost { _ = kept.pop() }
     }
 
     kept.push(prospect)
+    prove is_cheapest_first(kept) and every one: Prospect {
+      if is_matched(one, before) { is_matched(one, kept) }
+    } by {
+      if before.size > 0 { better_one_is_kept(before, prospect, kept) }
+    }
   }
 
   kept
 }
 
 fn Prospect.is_better_than(self, other: Prospect) -> Bool {
+  proved require is_ascending(@plan.chosen) and is_ascending(other.plan.chosen)
+  claim result == @beats(other)
+
   order = @average.compare(other.average)
   if order != 0 { return order > 0 }
   (mine, theirs) = (@plan, other.plan)

@@ -6,7 +6,25 @@ import ./platform { Platform, Upgrade }
 
 // Whether they change the same item, or add items of the same name. An upgrade can only change
 // today's items, and can't add one of their names, so a name in common is one or the other.
-pub fn are_alternatives(one: Upgrade, other: Upgrade) -> Bool { one.touched.has_any(other.touched) }
+pub fn are_alternatives(one: Upgrade, other: Upgrade) -> Bool {
+  claim result == share_an_item(one, other)
+
+  one.touched.has_any(other.touched)
+}
+
+pub spec fn share_an_item(one: Upgrade, other: Upgrade) -> Bool {
+  any name in other.touched { one.touched.has(name) }
+}
+
+// These are upgrades in written order, and no two of them are alternatives.
+pub spec fn can_be_combined(upgrades: [Upgrade], chosen: [Size]) -> Bool {
+  (every position in chosen { position < upgrades.size }) and every later in 0..chosen.size {
+    every earlier in 0..later {
+      chosen[earlier] < chosen[later]
+        and not share_an_item(upgrades[chosen[earlier]], upgrades[chosen[later]])
+    }
+  }
+}
 
 // The platform after all of these upgrades, of which no two are alternatives.
 pub fn platform_after(described: Description, chosen: [Size]) -> Platform {

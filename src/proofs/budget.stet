@@ -1,0 +1,124 @@
+// Why the search misses no plan, and why a plan that's dropped could never be the best.
+part of budget
+
+// This plan is one of those that are waiting, or will be found by extending one of them.
+spec fn is_ahead(plan: Plan, waiting: [Plan]) -> Bool {
+  any start in waiting { start.chosen.is_prefix_of(plan.chosen) }
+}
+
+// One of those that are kept costs no more than this, and is no worse.
+spec fn is_matched(prospect: Prospect, kept: [Prospect]) -> Bool {
+  any one in kept {
+    one.plan.cost <= prospect.plan.cost and not prospect.beats(one)
+  }
+}
+
+spec fn is_ascending(chosen: [Size]) -> Bool {
+  every later in 0..chosen.size {
+    every earlier in 0..later { chosen[earlier] < chosen[later] }
+  }
+}
+
+// Plans are in one order, so a plan that's beaten stays beaten.
+proof fn order_is_consistent(a: Prospect, b: Prospect, c: Prospect) {
+  claim not (a.beats(b) and b.beats(a))
+  claim if a.beats(c) { a.beats(b) or b.beats(c) }
+
+  fraction.order_is_consistent(a.average, b.average, c.average)
+  fraction.order_is_consistent(b.average, a.average, c.average)
+  fraction.order_is_consistent(b.average, c.average, a.average)
+  fraction.order_is_consistent(c.average, a.average, b.average)
+  fraction.order_is_consistent(c.average, b.average, a.average)
+  fraction.order_is_consistent(a.average, c.average, b.average)
+  earliest_is_consistent(a.plan.chosen, b.plan.chosen, c.plan.chosen)
+}
+
+proof fn earliest_is_consistent(a: [Size], b: [Size], c: [Size]) {
+  claim not (has_earliest(a, b) and has_earliest(b, a))
+  claim if has_earliest(a, c) { has_earliest(a, b) or has_earliest(b, c) }
+
+  prove every position in a {
+    is_tied_up_to(a, b, position) or has_earliest(a, b) or has_earliest(b, a)
+  } by {
+    first_difference_decides(a, b, position)
+  }
+
+  prove every position in c {
+    is_tied_up_to(a, b, position) or has_earliest(a, b) or has_earliest(b, a)
+  } by {
+    first_difference_decides(a, b, position)
+  }
+}
+
+spec fn is_tied_up_to(a: [Size], b: [Size], limit: Int) -> Bool {
+  (every position in a { position > limit or b.has(position) })
+    and every position in b { position > limit or a.has(position) }
+}
+
+proof fn first_difference_decides(a: [Size], b: [Size], limit: Int) {
+  claim is_tied_up_to(a, b, limit) or has_earliest(a, b) or has_earliest(b, a)
+
+  if limit >= 0 { first_difference_decides(a, b, limit - 1) }
+}
+
+// No cost is negative, so a set that's too dear can't become affordable by having more added.
+proof fn start_costs_no_more(upgrades: [Upgrade], chosen: [Size], count: Int) {
+  require 0 <= count < chosen.size
+  claim cost_of(upgrades, chosen[..count]) + (upgrades.get(chosen[count])?.cost else 0)
+    <= cost_of(upgrades, chosen)
+}
+
+// A plan that beats the last of those that are kept beats them all, and takes the last one's place
+// if it costs the same.
+proof fn better_one_is_kept(kept: [Prospect], better: Prospect, after: [Prospect]) {
+  require kept.size > 0 and is_cheapest_first(kept)
+  require better.plan.cost >= kept[kept.size - 1].plan.cost and better.beats(kept[kept.size - 1])
+  require after
+    == kept[..kept.size - Int(better.plan.cost == kept[kept.size - 1].plan.cost)] + [better]
+  claim is_cheapest_first(after)
+  claim every one: Prospect {
+    if is_matched(one, kept) { is_matched(one, after) }
+  }
+
+  last = kept[kept.size - 1]
+  prove every one in kept { better.beats(one) } by { order_is_consistent(last, better, one) }
+  prove every one: Prospect {
+    if one.beats(better) { one.beats(last) }
+  } by {
+    order_is_consistent(better, one, last)
+  }
+}
+
+proof fn same_plan_ties(described: Description, budget: Int, a: Prospect, b: Prospect) {
+  require a.is_allowed(described, budget), b.is_allowed(described, budget), a.plan == b.plan
+  claim not a.beats(b)
+}
+
+proof fn matches_carry_over(all: [Prospect], kept: [Prospect]) {
+  require every one in all { is_matched(one, kept) }
+  claim every rival: Prospect {
+    if is_matched(rival, all) { is_matched(rival, kept) }
+  }
+
+  prove every rival: Prospect {
+    every one in all {
+      every best in kept {
+        if rival.beats(best) { rival.beats(one) or one.beats(best) }
+      }
+    }
+  } by {
+    order_is_consistent(rival, one, best)
+  }
+}
+
+proof fn dearest_affordable_is_best(kept: [Prospect], rival: Prospect, at: Int) {
+  require is_cheapest_first(kept), is_matched(rival, kept), 0 <= at < kept.size
+  require at == kept.size - 1 or rival.plan.cost < kept[at + 1].plan.cost
+  claim not rival.beats(kept[at])
+
+  prove every earlier in 0..at {
+    if rival.beats(kept[at]) { rival.beats(kept[earlier]) }
+  } by {
+    order_is_consistent(kept[at], rival, kept[earlier])
+  }
+}
