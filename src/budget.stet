@@ -34,6 +34,7 @@ pub spec fn is_average_after(average: Fraction, described: Description, chosen: 
     and if platform_after(described, chosen) returns after {
       average.numerator.value() == weighted_flow(after)
         and average.denominator.value() == total_weight(after)
+        and after.can_carry(average)
     }
 }
 
@@ -227,6 +228,14 @@ fn Plan.extensions(self, upgrades: [Upgrade], budget: Amount) -> List<Plan> {
 
 // For each of a plan's upgrades, how far the average falls if that one alone is left out.
 pub fn losses(described: Description, prospect: Prospect) -> List<Fraction> {
+  claim result.size == prospect.plan.chosen.size
+  claim every at, loss in result {
+    any without: Fraction {
+      is_average_after(without, described, prospect.plan.chosen.without(at))
+        and loss.is_difference(prospect.average, without)
+    }
+  }
+
   chosen = prospect.plan.chosen
   parallel.filled_by(chosen.size, at => {
     prospect.average.minus(average_after(described, chosen[..at] + chosen[at + 1..]))

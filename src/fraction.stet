@@ -44,6 +44,13 @@ pub fn Fraction.compare(self, other: Fraction) -> Int {
 
 pub fn Fraction.sign(self) -> Int { @numerator.sign() }
 
+pub spec fn Fraction.is_difference(self, more: Fraction, less: Fraction) -> Bool {
+  @numerator.value()
+      == more.numerator.value() * less.denominator.value()
+        - less.numerator.value() * more.denominator.value()
+    and @denominator.value() == more.denominator.value() * less.denominator.value()
+}
+
 pub fn Fraction.minus(self, other: Fraction) -> Fraction {
   claim result.numerator.value()
     == @numerator.value() * other.denominator.value()
