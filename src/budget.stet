@@ -88,6 +88,7 @@ pub fn best_plans(
 
   var best = List<Prospect>(), waiting: List<Plan> = [Plan { chosen: [], cost: 0 }]
   while not waiting.is_empty() {
+    // Only allowed plans are ever worked out, and each allowed plan is matched or still to come.
     invariant every plan in waiting { plan.is_allowed(described.upgrades, budget) }
     invariant every kept in best { kept.is_allowed(described, budget) }
     invariant is_cheapest_first(best)
@@ -115,6 +116,7 @@ pub fn best_plans(
       }
     }
 
+    // So no plan is lost on its way from the waiting ones to the batch.
     prove every rival: Prospect {
       if rival.is_allowed(described, budget) {
         is_matched(rival, all) or is_ahead(rival.plan, waiting)
@@ -204,6 +206,7 @@ fn Plan.extensions(self, upgrades: [Upgrade], budget: Amount) -> List<Plan> {
       }
     }
 
+    // If an allowed plan goes on with this upgrade, then it isn't skipped.
     prove every plan: Plan {
       if plan.is_allowed(upgrades, budget)
           and @chosen.is_prefix_of(plan.chosen)
@@ -259,6 +262,8 @@ fn worth_buying(take prospects: List<Prospect>) -> List<Prospect> {
   var kept = List<Prospect>()
   for at, prospect in prospects {
     invariant every one in kept { prospects[..at].has(one) }
+
+    // The last one that's kept is the best so far, so it's the only one to compare with.
     invariant is_cheapest_first(kept)
     invariant every one in prospects[..at] { is_matched(one, kept) }
 

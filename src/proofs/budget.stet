@@ -42,12 +42,6 @@ proof fn earliest_is_consistent(a: [Size], b: [Size], c: [Size]) {
   } by {
     first_difference_decides(a, b, position)
   }
-
-  prove every position in c {
-    is_tied_up_to(a, b, position) or has_earliest(a, b) or has_earliest(b, a)
-  } by {
-    first_difference_decides(a, b, position)
-  }
 }
 
 spec fn is_tied_up_to(a: [Size], b: [Size], limit: Int) -> Bool {
@@ -81,7 +75,7 @@ proof fn better_one_is_kept(kept: [Prospect], better: Prospect, after: [Prospect
   }
 
   last = kept[kept.size - 1]
-  prove every one in kept { better.beats(one) } by { order_is_consistent(last, better, one) }
+  prove every one in kept { better.beats(one) }
   prove every one: Prospect {
     if one.beats(better) { one.beats(last) }
   } by {
