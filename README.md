@@ -1,12 +1,13 @@
 # Barrels Through Broken Equipment
 
 `barrels` works out the exact chance of each production level of a platform whose equipment can run
-at partial capacity. It also reports the usual bottlenecks, and ranks proposed upgrades by the
-production that they recover.
+at partial capacity. It also reports the usual bottlenecks, ranks proposed upgrades by the
+production that they recover, and chooses the best of them for a budget.
 
     stet build -o tmp/barrels
     tmp/barrels examples/small.platform
     tmp/barrels --exact examples/north-field.platform
+    tmp/barrels --budget 975 examples/small.platform
 
 `--exact` prints every digit, and `-` in place of a file reads standard input. `--groups` also writes
 a line such as `Groups calculated: 8.` on standard error. The exit code is 1 for a mistake in the
@@ -21,21 +22,25 @@ It's 141 if a reader such as `head` stops early.
     item Pump B: header -> export: 5000 at 90%, 0 at 10%
 
     upgrade Overhaul pump A
+      cost 300
       change Pump A: 6000
 
     upgrade Spare pump
+      cost 700
       add Pump C: header -> export: 5000 at 90%, 0 at 10%
 
     upgrade Bigger export pumps
+      cost 250
       change Pump A: 9000 at 80%, 4500 at 10%, 0 at 10%
       change Pump B: 7500 at 90%, 0 at 10%
 
 | Line | Meaning |
 |-|-|
 | `item NAME: FROM -> TO: CAPACITIES` | Equipment that carries flow one way between two junctions. |
-| `upgrade NAME` | Starts a proposal, which has one or more of the next two lines. Upgrades follow the items. |
+| `upgrade NAME` | Starts a proposal, which has one or more `add` or `change` lines. Upgrades follow the items. |
 | `add NAME: FROM -> TO: CAPACITIES` | The proposal adds this item. |
 | `change NAME: CAPACITIES` | The proposal gives an item these capacities instead. |
+| `cost AMOUNT` | What the proposal costs, once, anywhere among its lines. Only `--budget` needs it. |
 | `unit NAME` | The label for rates, which is `bbl/d` unless you give one. |
 | `# ...` | A comment, on a line of its own. |
 
@@ -82,7 +87,43 @@ that junction split in two.
   bottleneck while production is being lost. *(no single item)* is a tie, as between two equally
   tight items in a row, and no item may have that name.
 - An upgrade's **gain** is the change in average production if it's the only one made. To assess two
-  together, put their lines in one upgrade.
+  together, put their lines in one upgrade, or give a budget.
+
+## Spending a budget
+
+Gains don't add up: two upgrades may recover the same barrels, or be worthless apart. So
+`--budget AMOUNT` works out every *plan*, or set of upgrades made together, that the money allows.
+Every upgrade then needs a cost. An amount is written as a capacity is, in any currency, and may be
+0. With `--budget 975`, the report above goes on:
+
+    Budget             975
+    Cost of plan       950
+    Gain            938.40  bbl/d
+    New average   9,512.40  bbl/d
+
+    In the plan          Cost  Lost without it (bbl/d)
+    Spare pump            700                   333.90
+    Bigger export pumps   250                    72.60
+
+    Cost  Gain (bbl/d)  Best plan
+       0          0.00  nothing
+     250        604.50  "Bigger export pumps"
+     300        666.00  "Overhaul pump A"
+     700        865.80  "Spare pump"
+     950        938.40  "Spare pump", "Bigger export pumps"
+
+- The **best plan** has the highest exact average, and may cost the whole budget. Ties go to the
+  lower cost, then to fewer upgrades, and then to the plan with the earliest-written upgrade that
+  the other lacks.
+- Two upgrades that change the same item, or add items of the same name, are **alternatives**, and
+  no plan has both. Here, the overhaul and the bigger pumps both change pump A.
+- A new junction that several of a plan's upgrades name is one junction, so one may lay a line that
+  another's well uses. There's a warning if their spellings differ only in capitals. A `change` line
+  can't name an item that another upgrade adds.
+- **Lost without it** is how far the plan's average falls if that upgrade alone is left out. That
+  table is left out if the plan is empty.
+- The last table is **what less money would buy.** Each row is the best plan for any budget from its
+  own cost up to the next row's.
 
 ## How large a platform can be
 
@@ -118,6 +159,28 @@ Banks that are side by side on different routes multiply their numbers of totals
 Each upgrade takes about as long again, though they share the machine's cores. Items that never
 change cost little.
 
+## How large a budget can be
+
+Each allowed plan takes about as long as the platform itself, and the plans share the machine's
+cores. Sets that cost too much, or have two alternatives, aren't worked out. These times are on four
+cores, for twelve-upgrades.platform (14 items) and forty-upgrades.platform (21) in test/cases.
+
+| Upgrades | Budget | Allowed plans | Time |
+|-|-|-:|-:|
+| 12 | 8,000 | 370 | 0.1 s |
+| 12 | enough for all | 3,072 | 1 s |
+| Those and 4 more wells | enough for all | 49,152 | 20 s |
+| Those and 6 more wells | enough for all | 196,608 | 74 s |
+| 40 | 399, enough for three | 6,399 | 0.3 s |
+| 40 | 600 | 160,743 | 8 s |
+| 40 | 700 | 659,280 | 35 s |
+| 40 | 800 | 2.4 million | 106 s |
+
+**It gets slow when the money stretches to many upgrades at once.** With enough for all, each further
+upgrade doubles the time, and forty would never finish. A platform that's slow by itself is that slow
+for every plan. Only the best plans so far are kept, so each of these runs takes under 20 MB. That
+grows with the rows of the last table: a million took 500 MB.
+
 ## What's proved, and what's tested
 
 Proved, for every platform, before or after an upgrade, whenever the calculation finishes:
@@ -142,6 +205,15 @@ Proved, for every platform, before or after an upgrade, whenever the calculation
   (src/upgrades.stet).
 - Each upgrade is listed once, in the order of the exact gains, with equal ones in the order that
   they were written. Its rank is one more than the number of upgrades that gain more.
+- The plan for a budget is within it, has no two alternatives, and costs the exact sum of its
+  upgrades' costs. No other such plan is better, by the average or by the rules for ties. The same
+  holds for each row of what less money would buy, at every budget from its own cost up to the next
+  row's. The rows start at a cost of 0, and each is dearer and better than those before it
+  (src/budget.stet).
+- A plan's platform has today's items, with its upgrades' changes, and then just the items that they
+  add, with one junction for each name (src/plans.stet). Its average is exactly that of the most that
+  can reach the export line there, and is never more than the items on any cut could carry at their
+  best. What's lost without an upgrade is exactly the fall in that average.
 
 Those claims are about the items as they were written, each with its own capacities. src/rules.stet
 says what they mean by a flow and a bottleneck, and src/combinations.stet what they mean by trying
@@ -149,18 +221,24 @@ every combination.
 
 The proofs start from the platforms that the description was read into, and stop at exact fractions.
 They assume the claims of Stet's own libraries. So these are only tested:
-- Reading the description, including making each upgrade's changes to a copy of the platform.
-- Passing those platforms to the proved functions, putting each figure and name in its place in the
-  report, and rounding and writing it.
+- Reading the description, including making each upgrade's changes to a copy of the platform, and
+  noting its cost, its new junctions and which items it adds or changes. So it's only tested that a
+  plan's platform is the very one that a single upgrade with all of its lines is read into
+  (src/plans.tests).
+- Passing those platforms and the budget to the proved functions, taking today's average from a
+  plan's to give its gain, putting each figure and name in its place in the report, and rounding and
+  writing it.
 - The counts of combinations and groups, the warnings and the exit codes.
 - That grouping saves any work, since the claims would allow a group for each combination. On drawn
   platforms, no groups are added by a line that's too wide to matter, unless it divides a bank, or
   by an item that can't bring anything to the export line (src/groups.tests). Items side by side
   take no more groups than one item with their totals would (src/distribution.tests).
+- That a budget's time follows the number of allowed plans (src/budget.tests, test/budget.py).
 - That the calculation finishes, and doesn't crash. Indexes and overflow are checked at run time
   where they aren't proved, and a failed check stops the program.
 
 Drawn descriptions, of up to six items and five upgrades, are run from their text to the printed
 report, both rounded and exact. That's compared with the report of a model that tries every
-combination and every cut (src/model_report.tests). On platforms of 20 and 53 items, the built
+combination and every cut (src/model_report.tests). So are drawn budgets, with up to six upgrades,
+for which the model also tries every set of them. On platforms of 20 and 53 items, the built
 program's levels, average and a gain are compared with a different method (test/large.py).
