@@ -176,10 +176,10 @@ cores, for twelve-upgrades.platform (14 items) and forty-upgrades.platform (21) 
 | 40 | 700 | 659,280 | 35 s |
 | 40 | 800 | 2.4 million | 106 s |
 
-**It gets slow when the money stretches to many upgrades at once.** With enough for all, each further
-upgrade doubles the time, and forty would never finish. A platform that's slow by itself is that slow
-for every plan. Only the best plans so far are kept, so each of these runs takes under 20 MB. That
-grows with the rows of the last table: a million took 500 MB.
+**It gets slow when the money stretches to many upgrades at once.** With enough for all, each
+further upgrade doubles the time, and forty would never finish. A platform that's slow by itself is
+that slow for every plan. Only the best plans so far are kept, so each of these runs takes under 20
+MB. That grows with the rows of the last table: a million took 500 MB.
 
 ## What's proved, and what's tested
 
@@ -211,9 +211,9 @@ Proved, for every platform, before or after an upgrade, whenever the calculation
   row's. The rows start at a cost of 0, and each is dearer and better than those before it
   (src/budget.stet).
 - A plan's platform has today's items, with its upgrades' changes, and then just the items that they
-  add, with one junction for each name (src/plans.stet). Its average is exactly that of the most that
-  can reach the export line there, and is never more than the items on any cut could carry at their
-  best. What's lost without an upgrade is exactly the fall in that average.
+  add, with one junction for each name (src/plans.stet). Its average is exactly that of the most
+  that can reach the export line there, and is never more than the items on any cut could carry at
+  their best. What's lost without an upgrade is exactly the fall in that average.
 
 Those claims are about the items as they were written, each with its own capacities. src/rules.stet
 says what they mean by a flow and a bottleneck, and src/combinations.stet what they mean by trying
