@@ -1,7 +1,10 @@
 # Notes
 
 ## Open questions
-None.
+- What should `--budget` do when no plan can have all of the required upgrades, because they cost
+  more than the budget or two of them are alternatives? The ticket doesn't say, and any plan would
+  break rule 8 or rule 11. For now the run is refused, as it is for a missing cost: it says why,
+  exits with 1 and prints no report.
 
 ## Rules that must always hold
 1. No item ever carries more than its capacity, or carries anything backward.
@@ -14,12 +17,15 @@ None.
 6. An upgrade gets credit only for extra flow that reaches the export line.
 7. The work for items that run from the same junction to the same junction grows with the number of
    totals that they can make, and not with their combinations. Each keeps its own bottleneck row.
-8. The plan for a budget is within it, has no two alternatives, and no other such plan is better. So
-   is each row of what less money would buy, at its own cost.
+8. The plan for a budget is within it, has no two alternatives, and no other such plan that has the
+   required upgrades is better. So is each row of what less money would buy, at its own cost.
 9. A plan gets credit only for flow that reaches the export line: its average is exactly that of one
    upgrade with all of its lines.
 10. The time for a budget follows the number of allowed plans, and not of all sets of upgrades.
-    Nothing is approximated.
+    Nothing is approximated. A set that lacks a required upgrade isn't an allowed plan.
+11. Every plan that's shown, in any of the tables, has all of the required upgrades.
+12. A `required` line changes nothing without `--budget`, and never changes the ranking. A
+    description that has none gets the report that it would if there were no such word.
 
 ## Other rules
 - `--groups` counts the present platform's groups alone. Its line comes after any warnings, and has
@@ -43,11 +49,16 @@ None.
   upgrade, affordable or not.
 - A cost or a budget has a capacity's form and limits. A second cost in an upgrade is refused even
   if it's the same, and a cost doesn't stand in for an `add` or `change` line.
-- With `--budget`, the first upgrade that has no cost is named, before any warning is given.
+- With `--budget`, the first upgrade that has no cost is named, before any warning is given. Next
+  comes the first required upgrade that's an alternative to an earlier one, with the first of those,
+  and then a budget that's less than the required upgrades' total, which is given.
+- A `required` line can't have even a comment after the word, and doesn't stand in for an `add` or
+  `change` line.
 - A `change` line makes its upgrade an alternative to others that change that item, even if it gives
   the capacities that the item already has. It can't name an item that another upgrade adds.
-- The first row of what less money would buy is the best plan that costs 0, which needn't be
-  `nothing`. A double quote inside an upgrade's name is shown there as it is.
+- The first row of what less money would buy is the best plan that costs just what the required
+  upgrades do, or 0 if there are none, so it may have free upgrades too. A double quote inside an
+  upgrade's name is shown there as it is.
 - Each set of junctions whose names differ only in capitals from A to Z gets one warning, which
   quotes the spellings in the order that they were first written. `reservoir` and `export` count
   even if no item names them. An upgrade gets a warning for each set that it adds a spelling to,
