@@ -74,8 +74,10 @@ fn Parser.read_line(edit self, line: Str) {
     "add" => @read_add(rest)
     "change" => @read_change(rest)
     "cost" => @read_cost(rest)
+    "required" => @read_required(rest)
     else => fail BadLine {
-      message: "expected unit, item, upgrade, add, change or cost, but found \"{keyword}\"",
+      message: "expected unit, item, upgrade, add, change, cost or required, "
+        + "but found \"{keyword}\"",
     }
   }
 }
@@ -137,6 +139,17 @@ fn Parser.read_cost(edit self, text: Str) {
     else fail BadLine { message: "a cost comes after an upgrade line" }
   if upgrade.cost is not none { fail BadLine { message: "this upgrade already has a cost" } }
   upgrade.cost = parse_amount(text.trim(), "a cost")
+}
+
+fn Parser.read_required(edit self, text: Str) {
+  edit upgrade = @description.upgrades.last()
+    else fail BadLine { message: "required comes after an upgrade line" }
+  if not text.is_empty() {
+    fail BadLine { message: "expected nothing after required, but found \"{text.trim()}\"" }
+  }
+
+  if upgrade.is_required { fail BadLine { message: "this upgrade is already required" } }
+  upgrade.is_required = true
 }
 
 fn Parser.current_upgrade(self) -> Size {

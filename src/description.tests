@@ -33,7 +33,7 @@ test states_of {
 
 test complaint {
   "# nothing"                           => "0: there are no items"
-  "\npump P"                            => `2: expected unit, item, upgrade, add, change or cost, but found "pump"`
+  "\npump P"                            => `2: expected unit, item, upgrade, add, change, cost or required, but found "pump"`
   "unit a\nunit b"                      => "2: the unit has already been given"
   "unit"                                => "1: the unit needs a name"
   "item P: a -> b"                      => "1: expected NAME: FROM -> TO: CAPACITIES"
@@ -114,6 +114,31 @@ test "a cost is refused wherever a capacity would be" {
   expect upgrade_complaint("upgrade U\ncost {cost}\nchange P: 1")
     == "3: expected a cost from 0 to 9223372036854.775807, with up to 6 decimal places, "
       + "but found \"{cost}\""
+}
+
+test "an upgrade may be required, anywhere among its lines" {
+  found = parse(
+    "{one_pump}upgrade First\nrequired\nchange P: 1\n"
+      + "upgrade Between\nchange P: 1\n  required\t \r\ncost 1\n"
+      + "upgrade required\nchange P: 1\n# required\n"
+      + "upgrade Last\nchange P: 1\nrequired"
+  )
+  expect found.upgrades.map(upgrade => upgrade.is_required) == [true, true, false, true]
+}
+
+test "required is a mistake if it's early, repeated or all that an upgrade has" {
+  expect upgrade_complaint("required\nupgrade U\ncost 300\nchange P: 1")
+    == "2: required comes after an upgrade line"
+  expect upgrade_complaint("upgrade U\nrequired\nchange P: 1\nrequired")
+    == "5: this upgrade is already required"
+  expect upgrade_complaint("upgrade U\nrequired\ncost 1")
+    == `0: the upgrade "U" has no add or change lines`
+}
+
+test "nothing may follow the word required" {
+  rest = each("no", "yes", "required", "# by the regulator", "cost 5")
+  expect upgrade_complaint("upgrade U\ncost 300\nrequired {rest}\nchange P: 1")
+    == "4: expected nothing after required, but found \"{rest}\""
 }
 
 test "names that differ only in case are different, and an upgrade's may have a colon" {

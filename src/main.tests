@@ -130,6 +130,42 @@ test "costs alone change nothing in the report" with scenarios {
   })
 }
 
+test "a required line changes nothing without a budget, and needs a cost with one" with scenarios {
+  text = case_file("required-no-costs.platform")
+  with_tool(() => {
+    expect run_command("-", input: text)
+      == CommandResult { stdout: case_file("required-no-costs.report") }
+    expect run_command("--budget 9 -", input: text.replace("Spare pump", "Spare pump\ncost 1"))
+      == CommandResult {
+        exit_code: 1,
+        stderr: "barrels: the upgrade \"Recertify pump B\" has no cost, and --budget needs one\n",
+      }
+  })
+}
+
+// The owner gave these three.
+test "a wrong required line is a mistake on that line, with or without a budget" with scenarios {
+  (lines, message) = each(
+    (
+      "upgrade Overhaul\n  cost 300\n  required no\n  change Pump: 5000\n",
+      `line 4: expected nothing after required, but found "no"`,
+    ),
+    (
+      "upgrade Overhaul\n  required\n  change Pump: 5000\n  required\n",
+      "line 5: this upgrade is already required",
+    ),
+    (
+      "required\nupgrade Overhaul\n  cost 300\n  change Pump: 5000\n",
+      "line 2: required comes after an upgrade line",
+    ),
+  )
+  text = "item Pump: reservoir -> export: 5000 at 90%, 0 at 10%\n{lines}"
+  with_tool(() => {
+    expect run_command(each("-", "--budget 500 -"), input: text)
+      == CommandResult { exit_code: 1, stderr: "barrels: {message}\n" }
+  })
+}
+
 // The owner gave these reports too.
 test "a budget gets today's report and then the best plan" with scenarios {
   (name, arguments) = each(

@@ -78,6 +78,7 @@ pub data Upgrade {
   new_junctions: List<Text> = [],  // the names of those that today's platform doesn't have
   touched: Set<Text> = Set(),      // the names of the items that it adds or changes
   cost: Amount? = none,
+  is_required: Bool = false,
 }
 
 pub fn Upgrade.known_cost(self) -> Amount {
