@@ -62,6 +62,26 @@ pub spec fn has_earliest(mine: [Size], theirs: [Size]) -> Bool {
   }
 }
 
+// Why no plan can have all of the required upgrades. Their total may be more than an Amount holds.
+pub type NoPlan = alternatives(earlier: Size, later: Size) | too_dear(total: i128)
+
+// The plan that has the required upgrades and no others.
+pub fn required_plan(upgrades: [Upgrade], budget: Amount) -> Plan fails NoPlan {
+  var chosen = List<Size>(), total: i128 = 0
+  for at, upgrade in upgrades {
+    if not upgrade.is_required { continue }
+    if chosen.first_where(earlier => are_alternatives(upgrades[earlier], upgrade)) is some(other) {
+      fail NoPlan.alternatives(other, at)
+    }
+
+    chosen.push(at)
+    total += upgrade.known_cost()
+  }
+
+  if total > budget { fail NoPlan.too_dear(total) }
+  Plan { chosen, cost: Int(total) }
+}
+
 // Each plan that's the best for some budget up to this one, cheapest first. There may be too many
 // plans to keep, so they're worked out a batch at a time, and only the best so far are kept.
 pub fn best_plans(

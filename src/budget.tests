@@ -1,12 +1,17 @@
 import ./model_report
 import ./offers { Funds, Tender }
 
-// Each best plan's upgrades, for a platform whose one well has a wide line to the export.
-fn best_for(budget: Amount, upgrades: [Str]) -> List<Text> {
-  described = description.parse(
+// A platform whose one well has a wide line to the export.
+fn with_one_well(upgrades: [Str]) -> Description {
+  description.parse(
     "item Well: reservoir -> deck: 5\nitem Line: deck -> export: 9\n"
       + upgrades.map(lines => "upgrade {lines}\n").join("")
   )
+}
+
+// Each best plan's upgrades.
+fn best_for(budget: Amount, upgrades: [Str]) -> List<Text> {
+  described = with_one_well(upgrades)
   best_plans(described, budget)
     .map(best => best.plan.chosen.map(at => described.upgrades[at].name).join(""))
 }
@@ -50,6 +55,26 @@ test "a hundred upgrades take little time if money or alternatives allow few pla
   expect best_for(19, wells) == ["", "0"]
   workovers = List.filled_by(100, n => "{n}\ncost 0\nchange Well: {n}")
   expect best_for(0, workovers) == ["9"]
+}
+
+fn required(upgrade: Str) -> Text { "{upgrade}\nrequired" }
+
+test "the required upgrades may cost all of the budget, and no more" {
+  upgrades =
+    with_one_well([required(well("A", 2, 1)), well("B", 1, 1), required(well("C", 3, 1))]).upgrades
+  expect required_plan(upgrades, 5) == Plan { chosen: [0, 2], cost: 5 }
+  expect required_plan(upgrades, 4) fails :too_dear(5)
+}
+
+test "required upgrades that are alternatives allow no plan, whatever the budget" {
+  line = each("change Well: 6", "add Spare: deck -> export: 1")
+  upgrades = with_one_well([
+    "A\ncost 1\n{line}",
+    required("B\ncost 1\n{line}"),
+    required(well("C", 1, 1)),
+    required("D\ncost 1\n{line}"),
+  ]).upgrades
+  expect required_plan(upgrades, each(0, Int.max_value())) fails :alternatives(1, 3)
 }
 
 type BatchSize = Int where 1 <= it <= 70

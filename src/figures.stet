@@ -2,7 +2,6 @@
 import decimal
 import ./fraction { Fraction }
 import ./network { rate_places }
-import ./platform { Amount }
 
 pub type Precision = rounded | exact
 
@@ -10,7 +9,7 @@ pub fn level_text(throughput: i128) -> Text {
   decimal.text(throughput, rate_places).without_trailing_zeros().with_commas()
 }
 
-pub fn amount_text(amount: Amount) -> Text { level_text(amount) }
+pub fn amount_text(amount: i128) -> Text { level_text(amount) }
 
 // Rounding never makes a small gain or loss look like none at all.
 pub fn average_text(rate: Fraction, precision: Precision) -> Text {

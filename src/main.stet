@@ -4,6 +4,7 @@
 import cli
 import io
 import system
+import ./budget { required_plan }
 import ./description
 import ./report
 import ./warnings
@@ -37,6 +38,12 @@ fn main() -> u8 {
   described = description.parse(text, needs_costs: budget is not none) catch mistake {
     place = if mistake.line_number is some(number) { "line {number}: " } else { "" }
     return report_error(1, "{place}{mistake.message}")
+  }
+
+  if budget is some(amount) {
+    _ = required_plan(described.upgrades, amount) catch reason {
+      return report_error(1, report.refusal(reason, described.upgrades))
+    }
   }
 
   var found = warnings.warnings(described)

@@ -233,6 +233,27 @@ test "with a budget, even of 0, an upgrade without a cost is a mistake" with sce
   })
 }
 
+test "a budget that allows no plan exits with 1 before any warning, and only that run is refused"
+    with scenarios {
+  most = "9223372036854.775807"
+  too_dear = "in all, which is more than the budget"
+  (budget, cost, item, message) = each(
+    ("0", "0.000001", "Q", "cost 0.000002 {too_dear}"),
+    ("999.999999", "500", "Q", "cost 1,000 {too_dear}"),
+    (most, most, "Q", "cost 18,446,744,073,709.551614 {too_dear}"),
+    (most, "0", "P", "\"A\" and \"B\" are alternatives, so no plan can have both"),
+  )
+  text = "item P: reservoir -> export: 5\nitem Q: reservoir -> nowhere: 5\n"
+    + "upgrade A\nrequired\ncost {cost}\nchange P: 6\n"
+    + "upgrade B\nrequired\ncost {cost}\nchange {item}: 7\n"
+  with_tool(() => {
+    expect run_command("--budget {budget} -", input: text)
+      == CommandResult { exit_code: 1, stderr: "barrels: the required upgrades {message}\n" }
+    ran = run_command("-", input: text)
+    expect ran.exit_code == 0 and ran == run_command("-", input: text.replace("required\n", ""))
+  })
+}
+
 test "a bad budget exits with 2, whatever the description has" with scenarios {
   budget = each("-1", "0.0000001", "9223372036854.775808", "1,000", "lots")
   with_tool(() => {

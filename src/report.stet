@@ -2,12 +2,12 @@
 import big { Integer }
 import unicode
 import ./bottlenecks { usual_bottlenecks }
-import ./budget { Prospect, best_plans, losses }
+import ./budget { NoPlan, Prospect, best_plans, losses }
 import ./description { Description }
 import ./distribution { Distribution, Level }
 import ./figures { Precision, amount_text, average_text, chance_text, level_text }
 import ./fraction { Fraction }
-import ./platform { Amount, Platform, tie_name }
+import ./platform { Amount, Platform, Upgrade, tie_name }
 import ./upgrades { Assessment }
 
 // The count of the present platform's groups describes the method, so it's no part of the text.
@@ -31,6 +31,18 @@ pub fn report(description: Description, precision: Precision, budget: Amount? = 
   }
 
   Report { text: sections.join("\n"), group_count: today.group_count }
+}
+
+// What's said in place of the report.
+pub fn refusal(reason: NoPlan, proposals: [Upgrade]) -> Text {
+  match reason {
+    :alternatives(earlier, later) => {
+      names = "\"{proposals[earlier].name}\" and \"{proposals[later].name}\""
+      "the required upgrades {names} are alternatives, so no plan can have both"
+    }
+    :too_dear(total) =>
+      "the required upgrades cost {amount_text(total)} in all, which is more than the budget"
+  }
 }
 
 fn summary(today: Distribution, unit: Str, precision: Precision) -> Text {
