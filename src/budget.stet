@@ -19,8 +19,21 @@ pub spec fn cost_of(upgrades: [Upgrade], chosen: [Size]) -> Int {
   chosen.sum(position => Int(upgrades.get(position)?.cost else 0))
 }
 
+pub spec fn required_cost(upgrades: [Upgrade]) -> Int {
+  upgrades.sum(upgrade => if upgrade.is_required { Int(upgrade.cost else 0) } else { 0 })
+}
+
+pub spec fn has_required(upgrades: [Upgrade], chosen: [Size]) -> Bool {
+  every position, upgrade in upgrades {
+    if upgrade.is_required { chosen.has(position) }
+  }
+}
+
 pub spec fn Plan.is_allowed(self, upgrades: [Upgrade], budget: Int) -> Bool {
-  can_be_combined(upgrades, @chosen) and @cost == cost_of(upgrades, @chosen) and @cost <= budget
+  has_required(upgrades, @chosen)
+    and can_be_combined(upgrades, @chosen)
+    and @cost == cost_of(upgrades, @chosen)
+    and @cost <= budget
 }
 
 // A plan, and the average throughput after it.
@@ -92,11 +105,13 @@ pub fn best_plans(
   require batch_size > 0
   require every upgrade in described.upgrades { upgrade.cost is not none }
 
-  // Each is within the budget, has no two alternatives, and has its true cost and average.
+  // Each has the required upgrades, is within the budget, has no two alternatives, and has its true
+  // cost and average.
   claim every best in result { best.is_allowed(described, budget) }
 
   // Each is the best for every budget from its own cost up to the next one's, or up to this budget.
-  claim result.size > 0 and result[0].plan.cost == 0 and is_cheapest_first(result)
+  claim result.size > 0 and is_cheapest_first(result)
+  claim result[0].plan.cost == required_cost(described.upgrades)
   claim every rival: Prospect {
     every at, best in result {
       if rival.is_allowed(described, budget)
@@ -106,17 +121,22 @@ pub fn best_plans(
     }
   }
 
-  var best = List<Prospect>(), waiting: List<Plan> = [Plan { chosen: [], cost: 0 }]
+  start = required_plan(described.upgrades, budget) catch _ {
+    panic("a budget that allows no plan is refused")
+  }
+
+  var best = List<Prospect>(), waiting: List<Plan> = [start]
+  spec at_first = waiting
   while not waiting.is_empty() {
     // Only allowed plans are ever worked out, and each allowed plan is matched or still to come.
     invariant every plan in waiting { plan.is_allowed(described.upgrades, budget) }
     invariant every kept in best { kept.is_allowed(described, budget) }
     invariant is_cheapest_first(best)
-    invariant (any kept in best { kept.plan.cost == 0 })
-      or waiting == [Plan { chosen: [], cost: 0 }]
+    invariant (any kept in best { kept.plan.cost == required_cost(described.upgrades) })
+      or waiting == at_first
     invariant every rival: Prospect {
       if rival.is_allowed(described, budget) {
-        is_matched(rival, best) or is_ahead(rival.plan, waiting)
+        is_matched(rival, best) or is_ahead(rival.plan, waiting, described.upgrades)
       }
     }
 
@@ -139,7 +159,7 @@ pub fn best_plans(
     // So no plan is lost on its way from the waiting ones to the batch.
     prove every rival: Prospect {
       if rival.is_allowed(described, budget) {
-        is_matched(rival, all) or is_ahead(rival.plan, waiting)
+        is_matched(rival, all) or is_ahead(rival.plan, waiting, described.upgrades)
       }
     }
 
@@ -183,8 +203,8 @@ fn next_batch(
   claim every plan in result { plan.is_allowed(upgrades, budget) }
   claim if most > 0 and (old waiting).last() is some(first) { result.has(first) }
   claim every plan: Plan {
-    if plan.is_allowed(upgrades, budget) and is_ahead(plan, old waiting) {
-      result.has(plan) or is_ahead(plan, waiting)
+    if plan.is_allowed(upgrades, budget) and is_ahead(plan, old waiting, upgrades) {
+      result.has(plan) or is_ahead(plan, waiting, upgrades)
     }
   }
 
@@ -203,50 +223,42 @@ fn next_batch(
   batch
 }
 
-// The allowed plans that have these upgrades and then one more that's written later.
+// The allowed plans that have these upgrades and one more, which is written after all of those that
+// aren't required. So each plan is found just once.
 fn Plan.extensions(self, upgrades: [Upgrade], budget: Amount) -> List<Plan> {
   proved require @is_allowed(upgrades, budget)
   claim every plan in result { plan.is_allowed(upgrades, budget) }
   claim every plan: Plan {
-    if plan.is_allowed(upgrades, budget) and @chosen.is_prefix_of(plan.chosen) {
-      plan == self or is_ahead(plan, result)
+    if plan.is_allowed(upgrades, budget) and @leads_to(plan, upgrades) {
+      plan == self or is_ahead(plan, result, upgrades)
     }
   }
 
   var found = List<Plan>()
-  first = if @chosen.last() is some(last) { last + 1 } else { 0 }
+  last_choice = @chosen.last_where(position => not upgrades[position].is_required)
+  first = if last_choice is some(last) { last + 1 } else { 0 }
   for next in first..upgrades.size {
     invariant every plan in found { plan.is_allowed(upgrades, budget) }
     invariant every plan: Plan {
-      if plan.is_allowed(upgrades, budget)
-          and @chosen.is_prefix_of(plan.chosen)
-          and plan.chosen.size > @chosen.size
-          and plan.chosen[@chosen.size] < next {
-        is_ahead(plan, found)
+      if plan.is_allowed(upgrades, budget) and @leads_to(plan, upgrades) {
+        @has_all_before(next, plan) or is_ahead(plan, found, upgrades)
       }
     }
 
-    // If an allowed plan goes on with this upgrade, then it isn't skipped.
-    prove every plan: Plan {
-      if plan.is_allowed(upgrades, budget)
-          and @chosen.is_prefix_of(plan.chosen)
-          and plan.chosen.size > @chosen.size
-          and plan.chosen[@chosen.size] == next {
-        (@chosen + [next]).is_prefix_of(plan.chosen)
-          and @cost + (upgrades[next].cost else 0) <= budget
-          and every earlier in @chosen { not share_an_item(upgrades[earlier], upgrades[next]) }
-      }
-    } by {
-      start_costs_no_more(upgrades, plan.chosen, @chosen.size)
-    }
-
+    if upgrades[next].is_required { continue }
     cost = upgrades[next].known_cost()
     if cost > budget - @cost { continue }
-    if @chosen.any(earlier => are_alternatives(upgrades[earlier], upgrades[next])) { continue }
-    found.push(Plan { chosen: @chosen + [next], cost: @cost + cost })
+    if @chosen.any(other => are_alternatives(upgrades[other], upgrades[next])) { continue }
+    found.push(Plan { chosen: with_position(@chosen, next), cost: @cost + cost })
   }
 
   found
+}
+
+// A required upgrade may be written after the new one, and the result stays in written order.
+fn with_position(chosen: [Size], position: Size) -> List<Size> {
+  place = chosen.find_where(other => other > position) else chosen.size
+  chosen[..place] + [position] + chosen[place..]
 }
 
 // For each of a plan's upgrades, how far the average falls if that one alone is left out.

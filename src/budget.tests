@@ -77,6 +77,40 @@ test "required upgrades that are alternatives allow no plan, whatever the budget
   expect required_plan(upgrades, each(0, Int.max_value())) fails :alternatives(1, 3)
 }
 
+test "a required upgrade is in every plan, in its written place, even if it loses" {
+  derate = required("B\ncost 2e-6\nchange Well: 1")
+  expect best_for(2, [well("A", 1, 1), derate, well("C", 1, 2)]) == ["B"]
+  expect best_for(4, [well("A", 1, 1), derate, well("C", 1, 2)]) == ["B", "BC", "ABC"]
+}
+
+test "the first plan has the free upgrades that help the required ones" {
+  expect best_for(9, [
+    "A\ncost 0\nadd Satellite: reservoir -> template: 1",
+    "B\ncost 0\nchange Line: 20",
+    required("C\ncost 3e-6\nadd Flowline: template -> deck: 1"),
+  ]) == ["AC"]
+}
+
+test "an alternative to a required upgrade is never taken, however good it is" {
+  (better, ordered) = ("A\ncost 0\nchange Well: 9", required("B\ncost 1e-6\nchange Well: 4"))
+  expect best_for(9, each([better, ordered], [ordered, better])) == ["B"]
+}
+
+test "ties go to the earliest written, wherever the required upgrade is" {
+  upgrades = [well("A", 1, 1), required(well("B", 1, 0)), well("C", 1, 1)]
+  expect best_for(2, upgrades) == ["B", "AB"]
+}
+
+test "a hundred upgrades take little time if the required ones leave few plans" {
+  wells = List.filled_by(100, n => well("{n}", 1, 1))
+  all = List.filled_by(100, n => "{n}").join("")
+  ordered = wells.map(one => required(one))
+  expect best_for(100, ordered) == [all]
+  expect best_for(101, wells + [required(well("Z", 100, 1))]) == ["Z", "0Z"]
+  workovers = List.filled_by(100, n => "{n}\ncost 0\nchange Well: {n}")
+  expect best_for(0, workovers + [required("Z\ncost 0\nchange Well: 1")]) == ["Z"]
+}
+
 type BatchSize = Int where 1 <= it <= 70
 
 test "the best plans are the model's, however they fall into batches" (

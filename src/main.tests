@@ -173,6 +173,9 @@ test "a budget gets today's report and then the best plan" with scenarios {
     ("satellite", "--budget 70 -"),
     ("tied-plans", "--budget 0.3 --exact -"),
     ("nothing-gains", "--budget 100 -"),
+    ("required-pump", "--budget 1000 -"),
+    ("required-loss", "--budget 600 -"),
+    ("required-flowline", "--exact --budget 20 -"),
   )
   with_tool(() => {
     ran = run_command(arguments, input: case_file("{name}.platform"))

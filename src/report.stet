@@ -109,7 +109,7 @@ fn budget_tables(
   precision: Precision,
 ) -> List<Text> {
   prospects = best_plans(description, budget)
-  best = prospects.last() else panic("any budget allows the empty plan")
+  best = prospects.last() else panic("a budget that allows no plan is refused")
   rows: List<List<Text>> = [
     ["Budget", amount_text(budget)],
     ["Cost of plan", amount_text(best.plan.cost)],

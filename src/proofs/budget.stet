@@ -2,8 +2,20 @@
 part of budget
 
 // This plan is one of those that are waiting, or will be found by extending one of them.
-spec fn is_ahead(plan: Plan, waiting: [Plan]) -> Bool {
-  any start in waiting { start.chosen.is_prefix_of(plan.chosen) }
+spec fn is_ahead(plan: Plan, waiting: [Plan], upgrades: [Upgrade]) -> Bool {
+  any start in waiting { start.leads_to(plan, upgrades) }
+}
+
+// The plan has these upgrades, and its others are written after all of these that aren't required.
+spec fn Plan.leads_to(self, plan: Plan, upgrades: [Upgrade]) -> Bool {
+  (every mine in @chosen { plan.chosen.has(mine) }) and every position in plan.chosen {
+    @chosen.has(position)
+      or every mine in @chosen { upgrades.get(mine)?.is_required == true or mine < position }
+  }
+}
+
+spec fn Plan.has_all_before(self, limit: Int, plan: Plan) -> Bool {
+  every position in plan.chosen { position >= limit or @chosen.has(position) }
 }
 
 // One of those that are kept costs no more than this, and is no worse.
@@ -53,13 +65,6 @@ proof fn first_difference_decides(a: [Size], b: [Size], limit: Int) {
   claim is_tied_up_to(a, b, limit) or has_earliest(a, b) or has_earliest(b, a)
 
   if limit >= 0 { first_difference_decides(a, b, limit - 1) }
-}
-
-// No cost is negative, so a set that's too dear can't become affordable by having more added.
-proof fn start_costs_no_more(upgrades: [Upgrade], chosen: [Size], count: Int) {
-  require 0 <= count < chosen.size
-  claim cost_of(upgrades, chosen[..count]) + (upgrades.get(chosen[count])?.cost else 0)
-    <= cost_of(upgrades, chosen)
 }
 
 // A plan that beats the last of those that are kept beats them all, and takes the last one's place
