@@ -114,12 +114,18 @@ test "a hundred upgrades take little time if the required ones leave few plans" 
 type BatchSize = Int where 1 <= it <= 70
 
 test "the best plans are the model's, however they fall into batches" (
-  tender: Tender,
+  drawn: Tender,
   funds: Funds,
   batch_size: BatchSize,
 ) {
-  found = best_plans(description.parse(tender.text()), funds * 100_000, batch_size)
-  expect found.map(best => best.plan)
-    == model_report.best_by_budget(tender, funds)
+  for tender in drawn.with_and_without_required() {
+    (described, budget) = (description.parse(tender.text()), funds * 100_000)
+    expected = model_report.best_by_budget(tender, funds)
       .map(best => Plan { chosen: best.chosen, cost: best.cost * 100_000 })
+    if expected.is_empty() {
+      expect required_plan(described.upgrades, budget) fails :alternatives(_, _) | :too_dear(_)
+    } else {
+      expect best_plans(described, budget, batch_size).map(best => best.plan) == expected
+    }
+  }
 }

@@ -183,16 +183,27 @@ test "a budget gets today's report and then the best plan" with scenarios {
   })
 }
 
-test "a drawn budget adds the model's tables to today's report" (tender: Tender, funds: Funds)
-    with scenarios {
+test "a drawn budget adds the model's tables to today's report, or is refused if it has no plan" (
+  drawn: Tender,
+  funds: Funds,
+) with scenarios {
   with_tool(() => {
     for is_exact in [false, true] {
       arguments = if is_exact { "--exact -" } else { "-" }
-      today = run_command(arguments, input: tender.text()).stdout
-      ran = run_command("--budget {tenths(funds)} {arguments}", input: tender.text())
-      expect ran.exit_code == 0 and ran.stdout.starts_with("{today}\n")
-      expect sections_of(ran.stdout[today.size + 1..])
-        == model_report.budget_sections(tender, funds, is_exact)
+      today = run_command(arguments, input: drawn.text().replace("required\n", ""))
+      expect run_command(arguments, input: drawn.text()) == today
+      for tender in drawn.with_and_without_required() {
+        ran = run_command("--budget {tenths(funds)} {arguments}", input: tender.text())
+        if model_report.best_by_budget(tender, funds).is_empty() {
+          expect ran.exit_code == 1 and ran.stdout == ""
+          expect ran.stderr.starts_with("barrels: the required upgrades ")
+          continue
+        }
+
+        expect ran.exit_code == 0 and ran.stdout.starts_with("{today.stdout}\n")
+        expect sections_of(ran.stdout[today.stdout.size + 1..])
+          == model_report.budget_sections(tender, funds, is_exact)
+      }
     }
   })
 }

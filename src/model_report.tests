@@ -172,7 +172,7 @@ pub fn sections(draft: Draft, is_exact: Bool) -> List<List<Text>> {
   all
 }
 
-// A set of upgrades that has no two alternatives. Its cost is in tenths.
+// A set of upgrades that has the required ones and no two alternatives. Its cost is in tenths.
 pub data Candidate { chosen: List<Size>, cost: Int, average: Integer }
 
 fn average_after(tender: Tender, chosen: [Size]) -> Integer {
@@ -193,14 +193,20 @@ fn best_for(all: [Candidate], funds: Int) -> Candidate {
   winner
 }
 
-// Tries every set of upgrades at every budget up to this one.
+// Tries every set of upgrades at every budget up to this one. It's empty if there's no plan.
 pub fn best_by_budget(tender: Tender, funds: Int) -> List<Candidate> {
-  all = tender.every_set().filter(chosen => not tender.has_alternatives(chosen)).map(chosen => {
+  var sets = tender.every_set().filter(chosen => not tender.has_alternatives(chosen))
+  for at, offer in tender.offers {
+    if offer.is_required { sets.retain(chosen => chosen.has(at)) }
+  }
+
+  all = sets.map(chosen => {
     cost = chosen.sum(at => Int(tender.offers[at].cost))
     Candidate { chosen, cost, average: average_after(tender, chosen) }
   })
 
-  var winners = List.filled_by(funds + 1, less => best_for(all, less))
+  budgets = List.filled_by(funds + 1, less => less).filter(less => all.any(one => one.cost <= less))
+  var winners = budgets.map(less => best_for(all, less))
   winners.dedup()
   winners
 }

@@ -28,7 +28,7 @@ pub type Works = List<Work> where 1 <= it.size <= 2
 // Money is in tenths, which a float couldn't add up exactly.
 pub type Cost = Int where 0 <= it <= 3
 pub type Funds = Int where 0 <= it <= 12
-pub data Offer { works: Works, cost: Cost }
+pub data Offer { works: Works, cost: Cost, is_required: Bool }
 pub type Offers = List<Offer> where it.size <= 6
 pub data Tender { today: [Capacities; 3], offers: Offers }
 
@@ -94,6 +94,7 @@ pub fn Tender.text(self) -> Text {
   var text = @items_text()
   for at, offer in @offers {
     text.add("upgrade {offer_name(at)}\ncost {tenths(offer.cost)}\n{offer.lines()}")
+    if offer.is_required { text.add("required\n") }
   }
 
   text
@@ -103,6 +104,12 @@ pub fn Tender.text(self) -> Text {
 pub fn Tender.text_as_one(self, chosen: [Size]) -> Text {
   if chosen.is_empty() { return @items_text() }
   "{@items_text()}upgrade All\n" + chosen.map(at => @offers[at].lines()).join("")
+}
+
+// Required upgrades leave few plans to choose from, or none, so each draw is tried without too.
+pub fn Tender.with_and_without_required(self) -> List<Tender> {
+  offers = @offers.map(offer => Offer { ..offer, is_required: false })
+  [self, Tender { ..self, offers }]
 }
 
 pub fn Tender.every_set(self) -> List<List<Size>> {
