@@ -30,6 +30,10 @@ def case(name):
 assert report(8000, case("twelve-upgrades.platform")) == case("twelve-upgrades.report")
 assert report(399, case("forty-upgrades.platform")) == case("forty-upgrades.report")
 
+# The owner gave this one too.
+booster = case("twelve-upgrades.platform").replace("New booster\n", "New booster\n  required\n")
+assert report(8000, booster) == case("required-booster.report")
+
 # Money for everything changes nothing about what less would buy.
 for_less = last_table(case("twelve-upgrades.report"))
 for_all = last_table(report(30000, case("twelve-upgrades.platform")))
@@ -47,4 +51,16 @@ assert last_table(report(budget, wells)) == [
         ", ".join(f'"{n}"' for n in range(17) if cost >> n & 1) or "nothing",
     ]
     for cost in range(budget + 1)
+]
+
+# With all but every fourth well required, money for everything allows just 2^10 of the 2^40 sets.
+optional = range(0, 40, 4)
+owed = sum(2**n for n in range(40) if n not in optional)
+for n in range(40):
+    if n not in optional:
+        wells = wells.replace(f"upgrade {n}\n", f"upgrade {n}\nrequired\n")
+costs = [owed + sum(2**n for n in optional if picks >> n // 4 & 1) for picks in range(2**10)]
+assert last_table(report(2**40, wells)) == [
+    [f"{cost:,}", f"{cost:,}.00", ", ".join(f'"{n}"' for n in range(40) if cost >> n & 1)]
+    for cost in costs
 ]
