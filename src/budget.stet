@@ -24,6 +24,8 @@ pub spec fn required_cost(upgrades: [Upgrade]) -> Int {
 }
 
 pub spec fn has_required(upgrades: [Upgrade], chosen: [Size]) -> Bool {
+  opaque
+
   every position, upgrade in upgrades {
     if upgrade.is_required { chosen.has(position) }
   }
@@ -80,8 +82,23 @@ pub type NoPlan = alternatives(earlier: Size, later: Size) | too_dear(total: i12
 
 // The plan that has the required upgrades and no others.
 pub fn required_plan(upgrades: [Upgrade], budget: Amount) -> Plan fails NoPlan {
+  claim if succeeds {
+    result.is_allowed(upgrades, budget)
+      and result.cost == required_cost(upgrades)
+      and every position in result.chosen { upgrades[position].is_required }
+  }
+
+  // A budget is only refused if it allows no plan at all.
+  claim every plan: Plan {
+    if plan.is_allowed(upgrades, budget) { succeeds }
+  }
+
   var chosen = List<Size>(), total: i128 = 0
   for at, upgrade in upgrades {
+    invariant has_required(upgrades[..at], chosen) and can_be_combined(upgrades, chosen)
+    invariant every position in chosen { position < at and upgrades[position].is_required }
+    invariant total == cost_of(upgrades, chosen) and total == required_cost(upgrades[..at])
+
     if not upgrade.is_required { continue }
     if chosen.first_where(earlier => are_alternatives(upgrades[earlier], upgrade)) is some(other) {
       fail NoPlan.alternatives(other, at)
@@ -89,6 +106,12 @@ pub fn required_plan(upgrades: [Upgrade], budget: Amount) -> Plan fails NoPlan {
 
     chosen.push(at)
     total += upgrade.known_cost()
+  }
+
+  prove every plan: Plan {
+    if plan.is_allowed(upgrades, budget) { total <= plan.cost }
+  } by {
+    part_costs_no_more(upgrades, chosen, plan.chosen)
   }
 
   if total > budget { fail NoPlan.too_dear(total) }
@@ -123,6 +146,14 @@ pub fn best_plans(
 
   start = required_plan(described.upgrades, budget) catch _ {
     panic("a budget that allows no plan is refused")
+  }
+
+  prove every plan: Plan {
+    if plan.is_allowed(described.upgrades, budget) {
+      start.leads_to(plan, described.upgrades) and start.cost <= plan.cost
+    }
+  } by {
+    part_costs_no_more(described.upgrades, start.chosen, plan.chosen)
   }
 
   var best = List<Prospect>(), waiting: List<Plan> = [start]
@@ -247,9 +278,34 @@ fn Plan.extensions(self, upgrades: [Upgrade], budget: Amount) -> List<Plan> {
 
     if upgrades[next].is_required { continue }
     cost = upgrades[next].known_cost()
+    prove not @chosen.has(next)
+
+    // If an allowed plan goes on with this upgrade, then it isn't skipped.
+    prove every plan: Plan {
+      if plan.is_allowed(upgrades, budget) and @leads_to(plan, upgrades) and plan.chosen.has(next) {
+        @cost + cost <= budget
+          and every other in @chosen { not share_an_item(upgrades[other], upgrades[next]) }
+      }
+    } by {
+      one_more_costs_no_more(upgrades, @chosen, next, plan.chosen)
+      no_two_share_an_item(upgrades, plan.chosen)
+    }
+
     if cost > budget - @cost { continue }
     if @chosen.any(other => are_alternatives(upgrades[other], upgrades[next])) { continue }
-    found.push(Plan { chosen: with_position(@chosen, next), cost: @cost + cost })
+    chosen = with_position(@chosen, next)
+    proof cost_of_one_more(upgrades, @chosen, next, chosen)
+    found.push(Plan { chosen, cost: @cost + cost })
+  }
+
+  prove every plan: Plan {
+    if plan.is_allowed(upgrades, budget)
+        and @leads_to(plan, upgrades)
+        and @has_all_before(upgrades.size, plan) {
+      plan == self
+    }
+  } by {
+    same_upgrades_are_equal(@chosen, plan.chosen)
   }
 
   found
@@ -257,6 +313,13 @@ fn Plan.extensions(self, upgrades: [Upgrade], budget: Amount) -> List<Plan> {
 
 // A required upgrade may be written after the new one, and the result stays in written order.
 fn with_position(chosen: [Size], position: Size) -> List<Size> {
+  claim is_inserted(result, chosen, position)
+  claim every other: Size {
+    result.has(other) == (other == position or chosen.has(other))
+  }
+
+  claim if is_ascending(chosen) and not chosen.has(position) { is_ascending(result) }
+
   place = chosen.find_where(other => other > position) else chosen.size
   chosen[..place] + [position] + chosen[place..]
 }

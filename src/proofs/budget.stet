@@ -8,6 +8,8 @@ spec fn is_ahead(plan: Plan, waiting: [Plan], upgrades: [Upgrade]) -> Bool {
 
 // The plan has these upgrades, and its others are written after all of these that aren't required.
 spec fn Plan.leads_to(self, plan: Plan, upgrades: [Upgrade]) -> Bool {
+  opaque
+
   (every mine in @chosen { plan.chosen.has(mine) }) and every position in plan.chosen {
     @chosen.has(position)
       or every mine in @chosen { upgrades.get(mine)?.is_required == true or mine < position }
@@ -65,6 +67,62 @@ proof fn first_difference_decides(a: [Size], b: [Size], limit: Int) {
   claim is_tied_up_to(a, b, limit) or has_earliest(a, b) or has_earliest(b, a)
 
   if limit >= 0 { first_difference_decides(a, b, limit - 1) }
+}
+
+// No cost is negative, so a set that's too dear can't become affordable by having more added.
+proof fn part_costs_no_more(upgrades: [Upgrade], some_of: [Size], all: [Size]) {
+  require is_ascending(some_of), is_ascending(all), every position in some_of { all.has(position) }
+  claim cost_of(upgrades, some_of) <= cost_of(upgrades, all)
+
+  if all.last() is some(last) {
+    rest = if some_of.last() == last { some_of[..some_of.size - 1] } else { some_of }
+    part_costs_no_more(upgrades, rest, all[..all.size - 1])
+  }
+}
+
+proof fn one_more_costs_no_more(upgrades: [Upgrade], some_of: [Size], extra: Size, all: [Size]) {
+  require is_ascending(some_of), is_ascending(all), every position in some_of { all.has(position) }
+  require all.has(extra), not some_of.has(extra)
+  claim cost_of(upgrades, some_of) + (upgrades.get(extra)?.cost else 0) <= cost_of(upgrades, all)
+
+  last = all[all.size - 1]
+  rest = if some_of.last() == last { some_of[..some_of.size - 1] } else { some_of }
+  if last == extra {
+    part_costs_no_more(upgrades, rest, all[..all.size - 1])
+  } else {
+    one_more_costs_no_more(upgrades, rest, extra, all[..all.size - 1])
+  }
+}
+
+proof fn same_upgrades_are_equal(a: [Size], b: [Size]) {
+  require is_ascending(a), is_ascending(b)
+  require (every position in a { b.has(position) }) and every position in b { a.has(position) }
+  claim a == b
+
+  if a.size > 0 and b.size > 0 {
+    prove a[a.size - 1] == b[b.size - 1]
+    same_upgrades_are_equal(a[..a.size - 1], b[..b.size - 1])
+  }
+}
+
+// Alternatives are alternatives whichever is written first.
+proof fn no_two_share_an_item(upgrades: [Upgrade], chosen: [Size]) {
+  require can_be_combined(upgrades, chosen)
+  claim every one in chosen {
+    every other in chosen {
+      one == other or not share_an_item(upgrades[one], upgrades[other])
+    }
+  }
+}
+
+spec fn is_inserted(after: [Size], before: [Size], position: Size) -> Bool {
+  any place in 0..=before.size { after == before[..place] + [position] + before[place..] }
+}
+
+proof fn cost_of_one_more(upgrades: [Upgrade], before: [Size], position: Size, after: [Size]) {
+  require is_inserted(after, before, position)
+  claim cost_of(upgrades, after)
+    == cost_of(upgrades, before) + (upgrades.get(position)?.cost else 0)
 }
 
 // A plan that beats the last of those that are kept beats them all, and takes the last one's place
