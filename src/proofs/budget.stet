@@ -99,10 +99,7 @@ proof fn same_upgrades_are_equal(a: [Size], b: [Size]) {
   require (every position in a { b.has(position) }) and every position in b { a.has(position) }
   claim a == b
 
-  if a.size > 0 and b.size > 0 {
-    prove a[a.size - 1] == b[b.size - 1]
-    same_upgrades_are_equal(a[..a.size - 1], b[..b.size - 1])
-  }
+  if a.size > 0 and b.size > 0 { same_upgrades_are_equal(a[..a.size - 1], b[..b.size - 1]) }
 }
 
 // Alternatives are alternatives whichever is written first.
