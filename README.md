@@ -11,8 +11,8 @@ production that they recover, and chooses the best of them for a budget.
 
 `--exact` prints every digit, and `-` in place of a file reads standard input. `--groups` also writes
 a line such as `Groups calculated: 8.` on standard error. The exit code is 1 for a mistake in the
-description, 2 for a wrong option or an unreadable file, and 3 if the report couldn't be written.
-It's 141 if a reader such as `head` stops early.
+description or a budget that allows no plan, 2 for a wrong option or an unreadable file, and 3 if
+the report couldn't be written. It's 141 if a reader such as `head` stops early.
 
 ## Describing a platform
 
@@ -41,6 +41,7 @@ It's 141 if a reader such as `head` stops early.
 | `add NAME: FROM -> TO: CAPACITIES` | The proposal adds this item. |
 | `change NAME: CAPACITIES` | The proposal gives an item these capacities instead. |
 | `cost AMOUNT` | What the proposal costs, once, anywhere among its lines. Only `--budget` needs it. |
+| `required` | Every plan for a budget has this proposal. It goes once, anywhere among its lines. |
 | `unit NAME` | The label for rates, which is `bbl/d` unless you give one. |
 | `# ...` | A comment, on a line of its own. |
 
@@ -125,6 +126,49 @@ Every upgrade then needs a cost. An amount is written as a capacity is, in any c
 - The last table is **what less money would buy.** Each row is the best plan for any budget from its
   own cost up to the next row's.
 
+## Work that has to be done
+
+Give an upgrade a `required` line if it isn't your choice. Here the riser has to be derated:
+
+    item Well: reservoir -> deck: 8000 at 90%, 4000 at 10%
+    item Riser: deck -> export: 9000
+
+    upgrade Work over the well
+      cost 500
+      change Well: 9000 at 95%, 4000 at 5%
+
+    upgrade Derate the riser
+      change Riser: 7000
+      cost 50
+      required
+
+    upgrade Second riser
+      cost 900
+      add Riser B: deck -> export: 3000 at 99%, 0 at 1%
+
+The ranking still assesses each upgrade alone. With `--budget 600`, the report ends:
+
+    Budget             600
+    Cost of plan       550
+    Gain           -750.00  bbl/d
+    New average   6,850.00  bbl/d
+
+    In the plan         Cost  Lost without it (bbl/d)
+    Work over the well   500                   150.00
+    Derate the riser      50                -1,900.00
+
+    Cost  Gain (bbl/d)  Best plan
+      50       -900.00  "Derate the riser"
+     550       -750.00  "Work over the well", "Derate the riser"
+
+- Every plan has the required upgrades and pays for them, so the last table starts at their total
+  cost. An alternative to a required upgrade is never chosen.
+- Gains are still measured from today's platform, so they may be negative. So may *Lost without it*:
+  this plan would produce 1,900 bbl/d more without the derating.
+- If the required upgrades cost more than the budget, or two of them are alternatives, **there's no
+  plan.** The command says why, prints no report and exits with 1. Leave out `--budget` to get the
+  rest of the report.
+
 ## How large a platform can be
 
 One flow calculation settles a whole group of combinations. Items that run from the same junction to
@@ -162,8 +206,9 @@ change cost little.
 ## How large a budget can be
 
 Each allowed plan takes about as long as the platform itself, and the plans share the machine's
-cores. Sets that cost too much, or have two alternatives, aren't worked out. These times are on four
-cores, for twelve-upgrades.platform (14 items) and forty-upgrades.platform (21) in test/cases.
+cores. Sets that cost too much, have two alternatives or lack a required upgrade aren't worked out.
+These times are on four cores, for twelve-upgrades.platform (14 items) and forty-upgrades.platform
+(21) in test/cases, with no upgrade required.
 
 | Upgrades | Budget | Allowed plans | Time |
 |-|-|-:|-:|
@@ -205,11 +250,12 @@ Proved, for every platform, before or after an upgrade, whenever the calculation
   (src/upgrades.stet).
 - Each upgrade is listed once, in the order of the exact gains, with equal ones in the order that
   they were written. Its rank is one more than the number of upgrades that gain more.
-- The plan for a budget is within it, has no two alternatives, and costs the exact sum of its
-  upgrades' costs. No other such plan is better, by the average or by the rules for ties. The same
-  holds for each row of what less money would buy, at every budget from its own cost up to the next
-  row's. The rows start at a cost of 0, and each is dearer and better than those before it
-  (src/budget.stet).
+- The plan for a budget is within it, has all of the required upgrades and no two alternatives, and
+  costs the exact sum of its upgrades' costs. No other such plan is better, by the average or by the
+  rules for ties. The same holds for each row of what less money would buy, at every budget from its
+  own cost up to the next row's. The rows start at the required upgrades' total cost, which is 0 if
+  there are none, and each is dearer and better than those before it (src/budget.stet).
+- The check that a budget allows a plan fails just when there's no such plan.
 - A plan's platform has today's items, with its upgrades' changes, and then just the items that they
   add, with one junction for each name (src/plans.stet). Its average is exactly that of the most
   that can reach the export line there, and is never more than the items on any cut could carry at
@@ -222,13 +268,15 @@ every combination.
 The proofs start from the platforms that the description was read into, and stop at exact fractions.
 They assume the claims of Stet's own libraries. So these are only tested:
 - Reading the description, including making each upgrade's changes to a copy of the platform, and
-  noting its cost, its new junctions and which items it adds or changes. So it's only tested that a
-  plan's platform is the very one that a single upgrade with all of its lines is read into
-  (src/plans.tests).
+  noting its cost, whether it's required, its new junctions and which items it adds or changes. So
+  it's only tested that a plan's platform is the very one that a single upgrade with all of its
+  lines is read into (src/plans.tests).
 - Passing those platforms and the budget to the proved functions, taking today's average from a
   plan's to give its gain, putting each figure and name in its place in the report, and rounding and
   writing it.
-- The counts of combinations and groups, the warnings and the exit codes.
+- The counts of combinations and groups, the warnings, the exit codes and the reason that's given
+  when there's no plan.
+- That a `required` line changes nothing without `--budget`.
 - That grouping saves any work, since the claims would allow a group for each combination. On drawn
   platforms, no groups are added by a line that's too wide to matter, unless it divides a bank, or
   by an item that can't bring anything to the export line (src/groups.tests). Items side by side
@@ -240,5 +288,5 @@ They assume the claims of Stet's own libraries. So these are only tested:
 Drawn descriptions, of up to six items and five upgrades, are run from their text to the printed
 report, both rounded and exact. That's compared with the report of a model that tries every
 combination and every cut (src/model_report.tests). So are drawn budgets, with up to six upgrades,
-for which the model also tries every set of them. On platforms of 20 and 53 items, the built
-program's levels, average and a gain are compared with a different method (test/large.py).
+required or not, for which the model also tries every set of them. On platforms of 20 and 53 items,
+the built program's levels, average and a gain are compared with a different method (test/large.py).
