@@ -228,54 +228,64 @@ MB. That grows with the rows of the last table: a million took 500 MB.
 
 ## What's proved, and what's tested
 
-Proved, for every platform, before or after an upgrade, whenever the calculation finishes:
+The proofs cover the calculation, for every platform and whenever it finishes. **Reading the
+description and printing the report are only tested.** Below, a *combination* is one capacity for
+each item. A *cut* is a line drawn across the platform, with the reservoir on one side and the
+export line on the other. Its width is the total capacity of the items that cross it forward.
+
+Proved of the flow, before or after an upgrade:
 - No item carries more than its capacity or carries anything backward, and what enters a junction
-  leaves it. The flow is worked out a bank at a time (src/flow.stet), and in each combination it can
-  be shared out among the bank's items in that way (src/proofs/banks.stet).
+  leaves it (src/flow.stet). That holds for each item of a bank too: the bank's flow can always be
+  shared out among them in that way (src/proofs/banks.stet).
 - Every combination is in exactly one group (src/groups.stet).
-- In each of a group's combinations, some flow brings the group's throughput to the export line, and
-  no flow brings more. Its bottlenecks are just the items that every narrowest cut passes through.
-  More capacity in one item alone raises production if it's one of those, and otherwise does
-  nothing.
+- A group's production is the most that can reach the export line, in each of its combinations.
+- The bottlenecks are just the items that cross every narrowest cut forward. More capacity in one
+  item alone raises production if it's a bottleneck, and otherwise does nothing.
+
+Proved of the figures:
 - Every level that can occur is listed once, from the highest down, and no other is. Its two chances
-  are exactly what trying every combination would give, and the levels add up to 100%
+  are exactly what trying every combination would give, and the levels' chances add up to 100%
   (src/distribution.stet).
 - The average is what trying every combination would give. Full production is the flow with every
   item at its best, no combination does better, and the average loss is the difference.
-- Each item that's ever a bottleneck has one row, with the likeliest first, and then so does
-  *(no single item)* if it occurs. There are no other rows. Both of a row's chances are exact, and
-  any shortfall at all is below full (src/bottlenecks.stet).
-- An upgrade's gain is exactly the change in the average of the most that can reach the export line.
-  Its new average is never more than the items on any cut could carry at their best
-  (src/upgrades.stet).
+- No average, today or after an upgrade or a plan, is more than any cut could carry with its items
+  at their best.
+- The bottleneck table has one row for each item that's ever a bottleneck, likeliest first, and then
+  one for *(no single item)* if that occurs. It has no others. Both of a row's chances are exact,
+  and any shortfall at all is below full (src/bottlenecks.stet).
+- An upgrade's gain is exactly the change in the average, so it counts only flow that reaches the
+  export line (src/upgrades.stet).
 - Each upgrade is listed once, in the order of the exact gains, with equal ones in the order that
   they were written. Its rank is one more than the number of upgrades that gain more.
-- The plan for a budget is within it, has all of the required upgrades and no two alternatives, and
-  costs the exact sum of its upgrades' costs. No other such plan is better, by the average or by the
-  rules for ties. The same holds for each row of what less money would buy, at every budget from its
-  own cost up to the next row's. The rows start at the required upgrades' total cost, which is 0 if
-  there are none, and each is dearer and better than those before it (src/budget.stet).
-- The check that a budget allows a plan fails just when there's no such plan.
-- A plan's platform has today's items, with its upgrades' changes, and then just the items that they
-  add, with one junction for each name (src/plans.stet). Its average is exactly that of the most
-  that can reach the export line there, and is never more than the items on any cut could carry at
-  their best. What's lost without an upgrade is exactly the fall in that average.
 
-Those claims are about the items as they were written, each with its own capacities. src/rules.stet
-says what they mean by a flow and a bottleneck, and src/combinations.stet what they mean by trying
-every combination.
+Proved of a budget, where a plan is *allowed* if it's within the budget, has all of the required
+upgrades and has no two alternatives (src/budget.stet):
+- Every plan in the tables is allowed, and its cost is the exact sum of its upgrades' costs.
+- No allowed plan is better than the best plan, by the average or by the rules for ties.
+- Each row of what less money would buy is the best plan for every budget that covers its cost but
+  not the next row's. The last row is the best up to your budget.
+- Those rows start at the required upgrades' total cost, or at 0 if there are none. Each is dearer
+  and better than those before it.
+- The check for a possible plan says there's none when no plan is allowed, and only then.
+- A plan is worked out on today's items, with its upgrades' changes and the items that they add, and
+  nothing else. One name is one junction (src/plans.stet).
+- A plan's average is exact, and counts only flow that reaches the export line. *Lost without it* is
+  exactly the fall in that average when that upgrade alone is left out.
 
-The proofs start from the platforms that the description was read into, and stop at exact fractions.
-They assume the claims of Stet's own libraries. So these are only tested:
-- Reading the description, including making each upgrade's changes to a copy of the platform, and
-  noting its cost, whether it's required, its new junctions and which items it adds or changes. So
-  it's only tested that a plan's platform is the very one that a single upgrade with all of its
-  lines is read into (src/plans.tests).
-- Passing those platforms and the budget to the proved functions, taking today's average from a
-  plan's to give its gain, putting each figure and name in its place in the report, and rounding and
-  writing it.
-- The counts of combinations and groups, the warnings, the exit codes and the reason that's given
-  when there's no plan.
+src/rules.stet says what the claims mean by a flow and a bottleneck, and src/combinations.stet what
+they mean by trying every combination. The proofs assume the claims of Stet's own libraries.
+
+These are only tested:
+- Reading the description: the items and their chances, the platform after each upgrade alone, and
+  each upgrade's cost and new junctions. That includes whether an upgrade is required, and which
+  items it adds or changes, which decides what its alternatives are.
+- That a plan gives the same platform as one upgrade with all of its lines (src/plans.tests).
+- Passing what was read, and the budget, to the proved functions.
+- Subtracting today's average from a plan's, to give the plan's gain.
+- Putting each figure, name and plan in its place in the report, and rounding and writing the
+  figures.
+- The counts of combinations and groups, the warnings, the exit codes, and that a run with no plan
+  is refused with the right reason.
 - That a `required` line changes nothing without `--budget`.
 - That grouping saves any work, since the claims would allow a group for each combination. On drawn
   platforms, no groups are added by a line that's too wide to matter, unless it divides a bank, or
