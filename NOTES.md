@@ -1,10 +1,7 @@
 # Notes
 
 ## Open questions
-- What should `--budget` do when no plan can have all of the required upgrades, because they cost
-  more than the budget or two of them are alternatives? The ticket doesn't say, and any plan would
-  break rule 8 or rule 11. For now the run is refused, as it is for a missing cost: it says why,
-  exits with 1 and prints no report.
+None.
 
 ## Rules that must always hold
 1. No item ever carries more than its capacity, or carries anything backward.

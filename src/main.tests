@@ -268,6 +268,17 @@ test "a budget that allows no plan exits with 1 before any warning, and only tha
   })
 }
 
+// The owner gave this case.
+test "a budget just short of the required upgrades is refused with their total" with scenarios {
+  with_tool(() => {
+    expect run_command("--budget 124 -", input: case_file("required-too-dear.platform"))
+      == CommandResult {
+        exit_code: 1,
+        stderr: "barrels: the required upgrades cost 125 in all, which is more than the budget\n",
+      }
+  })
+}
+
 test "a bad budget exits with 2, whatever the description has" with scenarios {
   budget = each("-1", "0.0000001", "9223372036854.775808", "1,000", "lots")
   with_tool(() => {
