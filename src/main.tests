@@ -166,6 +166,17 @@ test "a wrong required line is a mistake on that line, with or without a budget"
   })
 }
 
+// The owner gave this case.
+test "a comment after an upgrade's name is a mistake, with or without a budget" with scenarios {
+  with_tool(() => {
+    expect run_command(each("-", "--budget 600 -"), input: case_file("commented-upgrade.platform"))
+      == CommandResult {
+        exit_code: 1,
+        stderr: "barrels: line 6: comments need their own lines, but the upgrade's name has \"#\"\n",
+      }
+  })
+}
+
 // The owner gave these reports too.
 test "a budget gets today's report and then the best plan" with scenarios {
   (name, arguments) = each(
