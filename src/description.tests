@@ -141,6 +141,49 @@ test "nothing may follow the word required" {
     == "4: expected nothing after required, but found \"{rest}\""
 }
 
+test "no line of an upgrade can swallow a comment" {
+  lines: List<Text> = ["upgrade U", "cost 5", "required", "change P: 1", "add Q: a -> b: 1 at 100%"]
+  at = each(0..lines.size)
+  var commented = copy lines
+  commented[at].add(each(" ", "\t", "\u{a0}") + each("# required", "#required", "#", "## 1"))
+  expect upgrade_complaint(commented.join("\n")).starts_with("{at + 2}: ")
+}
+
+// Each character, and what's seen of it. "/" and ":" are next to the digits from 0 to 9.
+const marks = [
+  ("#", "#"),
+  ("0", "digit"),
+  ("9", "digit"),
+  ("/", "other"),
+  (":", "other"),
+  ("\u{663}", "other"),
+  (" ", "space"),
+  ("\u{a0}", "space"),
+  ("\u{200b}", "nothing"),
+]
+
+test "an upgrade's name is refused just when a word starts with # and no digit comes next" {
+  for number in 0..marks.size.pow(4) {
+    drawn = List.filled_by(4, place => marks[number / marks.size.pow(place) % marks.size])
+    seen = [("", "space")] + drawn.filter(mark => mark.1 != "nothing") + [("", "space")]
+    has_comment = any at in 1..seen.size - 1 {
+      seen[at - 1].1 == "space" and seen[at].1 == "#" and seen[at + 1].1 != "digit"
+    }
+
+    part = drawn.map(mark => mark.0).join("")
+    for name in ["{part} line", "Lay {part}"] {
+      found = upgrade_complaint("upgrade {name}\nchange P: 1")
+      expect found.starts_with(if has_comment { "2: comments need their own" } else { "accepted" })
+    }
+  }
+}
+
+test "the name of an item, a junction or the unit may have any word that starts with #" {
+  found = parse("unit # a day\nitem Pump #A: reservoir -> # deck: 1")
+  expect found.unit == "# a day" and found.junctions[2] == "# deck"
+  expect found.platform.items[0].name == "Pump #A"
+}
+
 test "names that differ only in case are different, and an upgrade's may have a colon" {
   found = parse(
     "item P: reservoir -> export: 5\nitem p: reservoir -> Export: 5\n"
