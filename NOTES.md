@@ -36,7 +36,7 @@ None.
   two items of a platform share a name, and nor do two upgrades.
 - In a name, any run of spaces of any kind is one space, invisible characters are dropped, and an
   accented letter is the same whether it's written whole or in parts. Control characters are
-  refused.
+  refused. The rule for `#` in an upgrade's name applies to the name as it's left after that.
 - Lines end with LF or CR LF. Any other line break inside a line is refused, even in a comment.
 - Loops, such as a recycle line, are allowed. An item from a junction to itself is refused.
 - An upgrade may give an item's capacities only once. To take an item out, change it to 0.

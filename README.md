@@ -50,6 +50,9 @@ junctions as you like. CAPACITIES is one number for an item that never changes, 
 chances add up to exactly 100%. Numbers have no thousands separators. Items are independent of each
 other.
 
+So that a comment can't be taken for part of an upgrade's name, no word of that name may start with
+`#`, unless a digit from 0 to 9 comes straight after it. `Offer #1` and `Lay a 600# line` are fine.
+
 Any new spelling makes a new junction. There's a warning on standard error if two junctions' names
 differ only in capital and small letters from A to Z, or if an item is cut off from the reservoir or
 the export line. **Other misspellings can go unnoticed,** and the report is then of a platform with

@@ -101,6 +101,10 @@ fn Parser.read_item(edit self, text: Str) {
 
 fn Parser.read_upgrade(edit self, text: Str) {
   name = parse_name(text, "the upgrade")
+  if name.words().first_where(word => starts_a_comment(word)) is some(word) {
+    fail BadLine { message: "comments need their own lines, but the upgrade's name has \"{word}\"" }
+  }
+
   if @description.upgrades.any(upgrade => upgrade.name == name) {
     fail BadLine { message: "there's already an upgrade named \"{name}\"" }
   }
@@ -109,6 +113,11 @@ fn Parser.read_upgrade(edit self, text: Str) {
   todays_count = @description.platform.network.junction_count()
   @junctions.retain((_, number) => number < todays_count)
   @description.upgrades.push(Upgrade { name, platform: @description.platform })
+}
+
+// A word such as "#1" is a number.
+fn starts_a_comment(word: Str) -> Bool {
+  word.starts_with("#") and word.get(1) is not some('0'..='9')
 }
 
 fn Parser.read_add(edit self, text: Str) {
