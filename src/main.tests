@@ -322,6 +322,16 @@ test "an item that's cut off gets a warning, and the report is still printed" wi
   })
 }
 
+// The owner gave this case.
+test "a backward pump gets a warning, and is still worked out as it's written" with scenarios {
+  with_tool(() => {
+    expect run_command("-", input: case_file("backward-pump.platform")) == CommandResult {
+      stdout: case_file("backward-pump.report"),
+      stderr: "barrels: warning: \"Pump B\" points backward, out of the export line\n",
+    }
+  })
+}
+
 test "a slipped capital gets a warning, and the junctions stay apart" with scenarios {
   with_tool(() => {
     expect run_command("-", input: case_file("slipped-capital.platform")) == CommandResult {
