@@ -252,6 +252,11 @@ fn has_route(items: [Equipment], from: Size, to: Size) -> Bool {
 }
 
 fn warning(items: [Equipment], item: Equipment) -> Text? {
+  if item.from == 1 {
+    return "\"{item.name}\" points backward, out of the export line"
+  }
+
+  if item.to == 0 { return "\"{item.name}\" points backward, into the reservoir" }
   if not has_route(items, 0, item.from) {
     return "nothing leads from the reservoir to \"{item.name}\""
   }

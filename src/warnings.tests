@@ -26,7 +26,21 @@ test "an upgrade only gets warnings about the items that it adds" {
   ])
     == [
       `nothing leads from "Well" to the export line`,
-      `in the upgrade "Backward", nothing leads from the reservoir to "Line"`,
+      `in the upgrade "Backward", "Line" points backward, out of the export line`,
+    ]
+}
+
+test "a backward item gets one warning, whether or not it's cut off, and a change adds none" {
+  expect warnings_for([
+    "item Well: reservoir -> export: 1",
+    "item Both: export -> reservoir: 1",
+    "item Stray: nowhere -> reservoir: 1",
+    "upgrade Wider",
+    "change Both: 2",
+  ])
+    == [
+      `"Both" points backward, out of the export line`,
+      `"Stray" points backward, into the reservoir`,
     ]
 }
 
