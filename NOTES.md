@@ -23,6 +23,7 @@ None.
 11. Every plan that's shown, in any of the tables, has all of the required upgrades.
 12. A `required` line changes nothing without `--budget`, and never changes the ranking. A
     description that has none gets the report that it would if there were no such word.
+13. A warning never changes the report or the exit code.
 
 ## Other rules
 - `--groups` counts the present platform's groups alone. Its line comes after any warnings, and has
@@ -40,8 +41,9 @@ None.
 - Lines end with LF or CR LF. Any other line break inside a line is refused, even in a comment.
 - Loops, such as a recycle line, are allowed. An item from a junction to itself is refused.
 - An upgrade may give an item's capacities only once. To take an item out, change it to 0.
-- An item with no route from the reservoir or to the export line gets a warning on standard error,
-  and the report is still printed.
+- An item is cut off if it has no route from the reservoir, or none to the export line. A route may
+  pass through any item, even one that's shut in or backward. An upgrade gets such warnings, and
+  those for backward items, only for the items that it adds.
 - A gain takes no account of the upgrade's cost, or of downtime for the work. The ranking has every
   upgrade, affordable or not.
 - A cost or a budget has a capacity's form and limits. A second cost in an upgrade is refused even

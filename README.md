@@ -58,6 +58,10 @@ differ only in capital and small letters from A to Z, or if an item is cut off f
 the export line. **Other misspellings can go unnoticed,** and the report is then of a platform with
 that junction split in two.
 
+An item that leaves `export` or enters `reservoir` gets a warning that it's backward, in place of
+any that it's cut off. **Backward arrows elsewhere can go unnoticed,** since a recycle line looks
+just the same. A warning never changes the report or the exit code.
+
 ## Reading the report
 
     Combinations: 12.

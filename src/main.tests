@@ -111,15 +111,16 @@ fn case_file(name: Str) -> Text {
 
 // The owner gave these reports.
 test "platforms with many items side by side get their reports" with scenarios {
-  (name, arguments) = each(
-    ("equal-wells", "-"),
-    ("thirty-wells", "-"),
-    ("pumps-behind-separator", "-"),
-    ("scattered-bank", "--exact -"),
+  backward = "barrels: warning: \"Back\" points backward, into the reservoir\n"
+  (name, arguments, stderr) = each(
+    ("equal-wells", "-", ""),
+    ("thirty-wells", "-", ""),
+    ("pumps-behind-separator", "-", ""),
+    ("scattered-bank", "--exact -", backward),
   )
   with_tool(() => {
     ran = run_command(arguments, input: case_file("{name}.platform"))
-    expect ran == CommandResult { stdout: case_file("{name}.report") }
+    expect ran == CommandResult { stdout: case_file("{name}.report"), stderr }
   })
 }
 

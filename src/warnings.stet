@@ -1,5 +1,5 @@
-// Points out equipment that's cut off, and junctions that differ only in capitals. Either is often
-// a misspelling. Neither is an error, since a well may be waiting for the upgrade that connects it.
+// Points out equipment that's backward or cut off, and names that differ only in capitals. Each is
+// often a slip. None is an error, since a well may be waiting for the upgrade that connects it.
 import ./description { Description }
 import ./network { Link, Network, export_line, reservoir }
 import ./platform { Platform, Upgrade }
@@ -7,13 +7,13 @@ import ./platform { Platform, Upgrade }
 pub fn warnings(description: Description) -> List<Text> {
   today = description.platform
   spellings = by_small_letters(description.junctions)
-  var found = spellings.filter_map((_, names) => clash(names)) + cut_off(today, from_item: 0)
+  var found = spellings.filter_map((_, names) => clash(names)) + route_warnings(today, from_item: 0)
   for upgrade in description.upgrades {
     clashes = by_small_letters(upgrade.new_junctions).filter_map((key, added) => {
       clash(if spellings.get(key) is some(known) { known + added } else { added })
     })
 
-    for warning in clashes + cut_off(upgrade.platform, from_item: today.items.size) {
+    for warning in clashes + route_warnings(upgrade.platform, from_item: today.items.size) {
       found.push("in the upgrade \"{upgrade.name}\", {warning}")
     }
   }
@@ -48,17 +48,32 @@ fn clash(spellings: [Text]) -> Text? {
   "{listed} are different junctions, and differ only in capitals"
 }
 
-fn cut_off(platform: Platform, from_item: Size) -> List<Text> {
-  is_fed = reachable(platform.network, reservoir, link => link.to)
-  is_drained = reachable(platform.network, export_line, link => link.from)
+// Why an item can't bring anything to the export line.
+type Misroute = out_of_export | into_reservoir | unfed | undrained
+
+// There's one for each item, which is none if its route looks right.
+fn misroutes(network: Network) -> List<Misroute?> {
+  is_fed = reachable(network, reservoir, link => link.to)
+  is_drained = reachable(network, export_line, link => link.from)
+  network.links.map(link => {
+    if link.from == export_line { return Misroute.out_of_export }
+    if link.to == reservoir { return Misroute.into_reservoir }
+    if not is_fed[link.from] { return Misroute.unfed }
+    if is_drained[link.to] { none } else { Misroute.undrained }
+  })
+}
+
+fn route_warnings(platform: Platform, from_item: Size) -> List<Text> {
   var found = List<Text>()
-  for item in from_item..platform.items.size {
-    (link, name) = (platform.network.links[item], platform.items[item].name)
-    if not is_fed[link.from] {
-      found.push("nothing leads from the reservoir to \"{name}\"")
-    } else if not is_drained[link.to] {
-      found.push("nothing leads from \"{name}\" to the export line")
-    }
+  for at, misroute in misroutes(platform.network)[from_item..] {
+    name = platform.items[from_item + at].name
+    reason = misroute else continue
+    found.push(match reason {
+      :out_of_export => "\"{name}\" points backward, out of the export line"
+      :into_reservoir => "\"{name}\" points backward, into the reservoir"
+      :unfed => "nothing leads from the reservoir to \"{name}\""
+      :undrained => "nothing leads from \"{name}\" to the export line"
+    })
   }
 
   found

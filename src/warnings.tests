@@ -72,12 +72,18 @@ type NamesByUpgrade = List<Names> where it.size <= 3
 
 fn Name.text(self) -> Text { spellings[@row][@column] }
 
-// These items name each junction in turn, and leave none cut off.
+// These items name each junction in turn, and leave none cut off or backward.
 fn items_through(names: [Name], keyword: Str) -> List<Text> {
   var lines: List<Text> = ["{keyword} {keyword}: reservoir -> hub: 1"]
   for at, name in names {
-    lines.push("{keyword} {keyword} to {at}: hub -> {name.text()}: 1")
-    lines.push("{keyword} {keyword} from {at}: {name.text()} -> hub: 1")
+    junction = name.text()
+    if junction != "reservoir" {
+      lines.push("{keyword} {keyword} to {at}: hub -> {junction}: 1")
+    }
+
+    if junction != "export" {
+      lines.push("{keyword} {keyword} from {at}: {junction} -> hub: 1")
+    }
   }
 
   lines + ["{keyword} {keyword} out: hub -> export: 1"]
