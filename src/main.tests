@@ -364,6 +364,20 @@ test "a budget keeps today's warnings, and adds one for spellings in different u
   })
 }
 
+// The owner gave this case.
+test "a budget warns of two offers whose pumps differ only in capitals, and may still buy both"
+    with scenarios {
+  with_tool(() => {
+    expect run_command("-", input: case_file("two-offers.platform")).stderr == ""
+    expect run_command("--budget 1000 -", input: case_file("two-offers.platform"))
+      == CommandResult {
+        stdout: case_file("two-offers.report"),
+        stderr: "barrels: warning: between upgrades, \"Pump C\" and \"pump C\" are different items, "
+          + "and differ only in capitals\n",
+      }
+  })
+}
+
 test "a mistake in the description exits with 1, and prints no figures" with scenarios {
   with_tool(() => {
     expect run_command("-", input: "\nitem P: reservoir -> export: 5 at 90%") == CommandResult {
