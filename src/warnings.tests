@@ -139,6 +139,14 @@ test quoted_between {
   ["r\u{e9}cif", "r\u{c9}cif"]           => []
 }
 
+// The names that two upgrades bring in with different spellings. Each comes with its upgrade.
+fn disputed(brought_in: [(Int, Name)]) -> List<Name> {
+  brought_in.map(((_, name)) => name).filter(name => {
+    alike = brought_in.filter(((_, other)) => other.row == name.row)
+    alike.any(one => alike.any(other => one.0 != other.0 and one.1 != other.1))
+  })
+}
+
 test "a junction that two upgrades bring in with different capitals gets one more warning" (
   drawn: Names,
   upgrades: NamesByUpgrade,
@@ -150,11 +158,38 @@ test "a junction that two upgrades bring in with different capitals gets one mor
     brought_in += added.filter(name => not today.has(name)).map(name => (at, name))
   }
 
-  disputed = brought_in.map(((_, name)) => name).filter(name => {
-    alike = brought_in.filter(((_, other)) => other.row == name.row)
-    alike.any(one => alike.any(other => one.0 != other.0 and one.1 != other.1))
-  })
-
   quoted = between_upgrades(description.parse(lines.join("\n")).upgrades).map(quoted_in)
-  expect quoted.sorted() == split_names(disputed, known: []).sorted()
+  expect quoted.sorted() == split_names(disputed(brought_in), known: []).sorted()
+}
+
+fn without_repeats(names: [Name], known: [Name]) -> List<Name> {
+  Set.of(names.filter(name => not known.has(name))).keys()
+}
+
+// One of their junctions is spelled as the items of one row are, but for its capitals.
+fn items_named(names: [Name], keyword: Str) -> List<Text> {
+  names.map(name => "{keyword} {name.text()}: reservoir -> TRAIN A: 1")
+}
+
+test "items that differ only in capitals get the warnings that junctions would, and only as items" (
+  drawn: Names,
+  upgrades: NamesByUpgrade,
+) {
+  today = without_repeats(drawn, known: [])
+  var lines = items_named(today, "item"), expected = split_names(today, known: [])
+  lines += ["item In: reservoir -> TRAIN A: 1", "item Out: TRAIN A -> export: 1"]
+  var brought_in = List<(Int, Name)>()
+  for at, names in upgrades {
+    added = without_repeats(names, known: today)
+    lines += ["upgrade Plan {at}", "change Out: 2"] + items_named(added, "add")
+    lines += today.first_items(at).map(name => "change {name.text()}: 2")
+    expected += split_names(today + added, known: today).map(alike => ["Plan {at}"] + alike)
+    brought_in += added.map(name => (at, name))
+  }
+
+  described = description.parse(lines.join("\n"))
+  (alone, between) = (warnings(described), between_upgrades(described.upgrades))
+  expect alone.map(quoted_in).sorted() == expected.sorted()
+  expect between.map(quoted_in).sorted() == split_names(disputed(brought_in), known: []).sorted()
+  expect (alone + between).all(warning => warning.contains(" are different items, "))
 }
