@@ -61,7 +61,8 @@ None.
 - Each set of junctions whose names differ only in capitals from A to Z gets one warning, which
   quotes the spellings in the order that they were first written. `reservoir` and `export` count
   even if no item names them. An upgrade gets a warning for each set that it adds a spelling to,
-  which quotes today's spellings too, and never another upgrade's.
+  which quotes today's spellings too, and never another upgrade's. The same goes for items, where
+  only an `add` line brings in a spelling. An item is never compared with a junction.
 - With `--budget`, a set gets one more warning, after all the others, if two or more upgrades bring
   in spellings of it and those aren't all the same. It quotes just the spellings that upgrades bring
   in, once each and in written order, whether or not a plan could have those upgrades together.

@@ -53,10 +53,10 @@ other.
 So that a comment can't be taken for part of an upgrade's name, no word of that name may start with
 `#`, unless a digit from 0 to 9 comes straight after it. `Offer #1` and `Lay a 600# line` are fine.
 
-Any new spelling makes a new junction. There's a warning on standard error if two junctions' names
-differ only in capital and small letters from A to Z, or if an item is cut off from the reservoir or
-the export line. **Other misspellings can go unnoticed,** and the report is then of a platform with
-that junction split in two.
+Any new spelling makes a new junction, or a different item. There's a warning on standard error if
+two junctions' names, or two items', differ only in capital and small letters from A to Z. There's
+also one if an item is cut off from the reservoir or the export line. **Other misspellings can go
+unnoticed,** and the report is then of a platform with that junction split in two.
 
 An item that leaves `export` or enters `reservoir` gets a warning that it's backward, in place of
 any that it's cut off. **Backward arrows elsewhere can go unnoticed,** since a recycle line looks
@@ -124,7 +124,8 @@ Every upgrade then needs a cost. An amount is written as a capacity is, in any c
   lower cost, then to fewer upgrades, and then to the plan with the earliest-written upgrade that
   the other lacks.
 - Two upgrades that change the same item, or add items of the same name, are **alternatives**, and
-  no plan has both. Here, the overhaul and the bigger pumps both change pump A.
+  no plan has both. Here, the overhaul and the bigger pumps both change pump A. `Pump C` and
+  `pump C` get a warning, but they're different items, so a plan may buy both.
 - A new junction that several of a plan's upgrades name is one junction, so one may lay a line that
   another's well uses. There's a warning if their spellings differ only in capitals. A `change` line
   can't name an item that another upgrade adds.

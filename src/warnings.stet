@@ -2,15 +2,16 @@
 // often a slip. None is an error, since a well may be waiting for the upgrade that connects it.
 import ./description { Description }
 import ./network { Link, Network, export_line, reservoir }
-import ./platform { Platform, Upgrade }
+import ./platform { Item, Platform, Upgrade }
 
 pub fn warnings(description: Description) -> List<Text> {
   today = description.platform
-  spellings = by_small_letters(description.junctions)
-  var found = spellings.filter_map((_, names) => clash(names)) + route_warnings(today, from_item: 0)
+  spellings = by_small_letters(labels_of(description.junctions, today.items))
+  var found = spellings.filter_map((key, names) => clash(key.kind, names))
+  found += route_warnings(today, from_item: 0)
   for upgrade in description.upgrades {
-    clashes = by_small_letters(upgrade.new_junctions).filter_map((key, added) => {
-      clash(if spellings.get(key) is some(known) { known + added } else { added })
+    clashes = by_small_letters(new_labels(upgrade, today)).filter_map((key, added) => {
+      clash(key.kind, if spellings.get(key) is some(known) { known + added } else { added })
     })
 
     for warning in clashes + route_warnings(upgrade.platform, from_item: today.items.size) {
@@ -21,31 +22,50 @@ pub fn warnings(description: Description) -> List<Text> {
   found
 }
 
-// Upgrades only meet in a plan, where one may be meant to use a junction that another brings in.
-pub fn between_upgrades(upgrades: [Upgrade]) -> List<Text> {
-  var spellings = Map<Text, List<Text>>(), upgrade_counts = Map<Text, Int>()
-  for upgrade in upgrades {
-    for key, added in by_small_letters(upgrade.new_junctions) {
+// Upgrades only meet in a plan, where one may be meant to use a junction that another brings in, or
+// to be another offer for the same item.
+pub fn between_upgrades(description: Description) -> List<Text> {
+  var spellings = Map<Label, List<Text>>(), upgrade_counts = Map<Label, Int>()
+  for upgrade in description.upgrades {
+    for key, added in by_small_letters(new_labels(upgrade, description.platform)) {
       upgrade_counts.increment(key)
       for name in added { spellings.get_or_insert(key, []).push_unique(name) }
     }
   }
 
   spellings
-    .filter_map((key, names) => if upgrade_counts[key] > 1 { clash(names) } else { none })
+    .filter_map((key, names) => if upgrade_counts[key] > 1 { clash(key.kind, names) } else { none })
     .map(warning => "between upgrades, {warning}")
 }
 
-fn by_small_letters(names: [Text]) -> Map<Text, List<Text>> {
-  names.group_by(name => name.lower_ascii())
+// A name is only compared with others of its kind.
+type Kind = junctions | items
+data Label { kind: Kind, name: Text }
+
+fn labels_of(junctions: [Text], items: [Item]) -> List<Label> {
+  junctions.map(name => Label { kind: :junctions, name })
+    + items.map(item => Label { kind: :items, name: item.name })
+}
+
+fn new_labels(upgrade: Upgrade, today: Platform) -> List<Label> {
+  labels_of(upgrade.new_junctions, upgrade.platform.items[today.items.size..])
+}
+
+fn by_small_letters(labels: [Label]) -> Map<Label, List<Text>> {
+  var spellings = Map<Label, List<Text>>()
+  for label in labels {
+    spellings.get_or_insert(Label { ..label, name: label.name.lower_ascii() }, []).push(label.name)
+  }
+
+  spellings
 }
 
 // The warning for these spellings of one name, if there are several.
-fn clash(spellings: [Text]) -> Text? {
+fn clash(kind: Kind, spellings: [Text]) -> Text? {
   if spellings.size < 2 { return none }
   quoted = spellings.map(name => "\"{name}\"")
   listed = "{quoted[..quoted.size - 1].join(", ")} and {quoted[quoted.size - 1]}"
-  "{listed} are different junctions, and differ only in capitals"
+  "{listed} are different {kind.name}, and differ only in capitals"
 }
 
 // Why an item can't bring anything to the export line.

@@ -122,10 +122,10 @@ fn quoted_between(upgrades: [Str]) -> List<Text> {
   var text = "item Well: reservoir -> deck: 1\n"
   for at, junctions in upgrades {
     text.add("upgrade {at}\n")
-    for name in junctions.words() { text.add("add {name}: reservoir -> {name}: 1\n") }
+    for n, name in junctions.words().list() { text.add("add Well {n}: reservoir -> {name}: 1\n") }
   }
 
-  between_upgrades(description.parse(text).upgrades).map(warning => quoted_in(warning).join(" "))
+  between_upgrades(description.parse(text)).map(warning => quoted_in(warning).join(" "))
 }
 
 test quoted_between {
@@ -158,7 +158,7 @@ test "a junction that two upgrades bring in with different capitals gets one mor
     brought_in += added.filter(name => not today.has(name)).map(name => (at, name))
   }
 
-  quoted = between_upgrades(description.parse(lines.join("\n")).upgrades).map(quoted_in)
+  quoted = between_upgrades(description.parse(lines.join("\n"))).map(quoted_in)
   expect quoted.sorted() == split_names(disputed(brought_in), known: []).sorted()
 }
 
@@ -188,7 +188,7 @@ test "items that differ only in capitals get the warnings that junctions would, 
   }
 
   described = description.parse(lines.join("\n"))
-  (alone, between) = (warnings(described), between_upgrades(described.upgrades))
+  (alone, between) = (warnings(described), between_upgrades(described))
   expect alone.map(quoted_in).sorted() == expected.sorted()
   expect between.map(quoted_in).sorted() == split_names(disputed(brought_in), known: []).sorted()
   expect (alone + between).all(warning => warning.contains(" are different items, "))
