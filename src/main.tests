@@ -378,6 +378,25 @@ test "a budget warns of two offers whose pumps differ only in capitals, and may 
   })
 }
 
+// The owner gave this case.
+test "a budget tells a misspelling between upgrades from the right spelling" with scenarios {
+  text = case_file("misspelled-template.platform")
+  corrected = text.replace("templat ", "template ")
+  with_tool(() => {
+    alone = run_command("-", input: text).stderr
+    expect alone.lines().size == 2
+    expect run_command("--budget 1000 -", input: corrected).stderr == alone
+    expect run_command("--budget 1000 -", input: text) == CommandResult {
+      stdout: case_file("misspelled-template.report"),
+      stderr: alone
+        + "barrels: warning: in the upgrade \"Satellite well\", \"Satellite\" is cut off from the "
+        + "export line in every plan\n"
+        + "barrels: warning: in the upgrade \"Lay a 600# line\", \"Flowline\" is cut off from the "
+        + "reservoir in every plan\n",
+    }
+  })
+}
+
 test "a mistake in the description exits with 1, and prints no figures" with scenarios {
   with_tool(() => {
     expect run_command("-", input: "\nitem P: reservoir -> export: 5 at 90%") == CommandResult {
