@@ -220,6 +220,19 @@ test "a drawn budget adds the model's tables to today's report, or is refused if
   })
 }
 
+test "a drawn budget keeps today's warnings, and adds one for each item that no plan connects" (
+  drawn: Tender,
+  funds: Funds,
+) with scenarios {
+  text = drawn.text().replace("required\n", "")
+  stranded = model_report.stranded_warnings(drawn).map(warning => "barrels: warning: {warning}\n")
+  with_tool(() => {
+    printed = run_command("--budget {tenths(funds)} -", input: text).stderr
+    expect printed.cut_text("barrels: warning: between upgrades, ").0
+      == run_command("-", input: text).stderr + stranded.join("")
+  })
+}
+
 test "a description with no upgrades gets the empty plan" with scenarios {
   text = "item P: reservoir -> export: 5"
   with_tool(() => {

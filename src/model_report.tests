@@ -273,3 +273,21 @@ pub fn warnings(draft: Draft) -> List<Text> {
       .map(text => "in the upgrade \"{plan.name}\", {text}")
   })
 }
+
+// The added items that have no route, though every upgrade's items are in place.
+pub fn stranded_warnings(tender: Tender) -> List<Text> {
+  all = tender.items_after(List.filled_by(tender.offers.size, at => Size(at)))
+  var found = List<Text>()
+  for at, _ in tender.offers {
+    for item in tender.items_after([at])[tender.today.size..] {
+      is_fed = has_route(all, 0, item.from)
+      if item.from == 1 or item.to == 0 or (is_fed and has_route(all, item.to, 1)) { continue }
+      end = if is_fed { "the export line" } else { "the reservoir" }
+      found.push(
+        "in the upgrade \"{offer_name(at)}\", \"{item.name}\" is cut off from {end} in every plan"
+      )
+    }
+  }
+
+  found
+}
