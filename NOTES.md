@@ -63,9 +63,13 @@ None.
   even if no item names them. An upgrade gets a warning for each set that it adds a spelling to,
   which quotes today's spellings too, and never another upgrade's. The same goes for items, where
   only an `add` line brings in a spelling. An item is never compared with a junction.
-- With `--budget`, a set gets one more warning, after all the others, if two or more upgrades bring
-  in spellings of it and those aren't all the same. It quotes just the spellings that upgrades bring
-  in, once each and in written order, whether or not a plan could have those upgrades together.
+- With `--budget`, the warnings of items that are cut off in every plan follow those that a run
+  without it gives, in written order. They ignore costs and alternatives, and a backward item gets
+  none.
+- With `--budget`, a set of names gets one more warning, after all the others, if two or more
+  upgrades bring in spellings of it and those aren't all the same. It quotes just the spellings that
+  upgrades bring in, once each and in written order, whether or not a plan could have those upgrades
+  together.
 - An upgrade that lowers the average gets a negative gain. Equal gains share a rank, and stay in the
   order that they were written.
 - An item that's never a bottleneck is left out of that table. The rest are in the order of their

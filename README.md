@@ -129,6 +129,9 @@ Every upgrade then needs a cost. An amount is written as a capacity is, in any c
 - A new junction that several of a plan's upgrades name is one junction, so one may lay a line that
   another's well uses. There's a warning if their spellings differ only in capitals. A `change` line
   can't name an item that another upgrade adds.
+- An upgrade that needs another to connect it gets a warning that it's cut off by itself. An added
+  item that's still cut off with every upgrade's added items in place gets one more, which says **in
+  every plan.** That often means a misspelled junction.
 - **Lost without it** is how far the plan's average falls if that upgrade alone is left out. That
   table is left out if the plan is empty.
 - The last table is **what less money would buy.** Each row is the best plan for any budget from its

@@ -47,7 +47,10 @@ fn main() -> u8 {
   }
 
   var found = warnings.warnings(described)
-  if budget is not none { found += warnings.between_upgrades(described) }
+  if budget is not none {
+    found += warnings.in_every_plan(described) + warnings.between_upgrades(described)
+  }
+
   for warning in found {
     Log.line("barrels: warning: {system.unquoted_line(warning)}")
   }

@@ -372,7 +372,11 @@ test "a budget keeps today's warnings, and adds one for spellings in different u
     today = run_command("-", input: case_file("nothing-gains.platform")).stderr
     expect today.lines().size == 2 and not today.contains("Template")
     expect run_command("--budget 0 -", input: case_file("nothing-gains.platform")).stderr
-      == "{today}barrels: warning: between upgrades, \"Template\" and \"template\" are different "
+      == "{today}barrels: warning: in the upgrade \"Drill the satellite\", \"Well 2\" is cut off "
+        + "from the export line in every plan\n"
+        + "barrels: warning: in the upgrade \"Lay the line\", \"Flowline\" is cut off from the "
+        + "reservoir in every plan\n"
+        + "barrels: warning: between upgrades, \"Template\" and \"template\" are different "
         + "junctions, and differ only in capitals\n"
   })
 }

@@ -79,7 +79,8 @@ pub spec fn is_named(junction: Size, name: Text?, junctions: [Text]) -> Bool {
     and every earlier in 0..junction { name != junctions[earlier] }
 }
 
-// The platform after all of these upgrades, of which no two are alternatives.
+// The platform after all of these upgrades. If some are alternatives, it has all that they add, and
+// the last one's changes.
 pub fn platform_after(described: Description, chosen: [Size]) -> Platform {
   claim has_changes(result, described, chosen)
   claim any junctions: List<Text> {

@@ -2,6 +2,7 @@
 // often a slip. None is an error, since a well may be waiting for the upgrade that connects it.
 import ./description { Description }
 import ./network { Link, Network, export_line, reservoir }
+import ./plans { platform_after }
 import ./platform { Item, Platform, Upgrade }
 
 pub fn warnings(description: Description) -> List<Text> {
@@ -15,11 +16,37 @@ pub fn warnings(description: Description) -> List<Text> {
     })
 
     for warning in clashes + route_warnings(upgrade.platform, from_item: today.items.size) {
-      found.push("in the upgrade \"{upgrade.name}\", {warning}")
+      found.push(in_upgrade(upgrade, warning))
     }
   }
 
   found
+}
+
+// One upgrade may be waiting for another to connect it. These items are cut off even with all of
+// them made, which no budget or choice of alternatives could improve on.
+pub fn in_every_plan(description: Description) -> List<Text> {
+  everything =
+    platform_after(description, List.filled_by(description.upgrades.size, at => Size(at)))
+  reasons = misroutes(everything.network)
+  todays_count = description.platform.items.size
+  var found = List<Text>(), at = todays_count
+  for upgrade in description.upgrades {
+    for item in upgrade.platform.items[todays_count..] {
+      if reasons[at] is some(:unfed | :undrained) {
+        end = if reasons[at] is some(:unfed) { "the reservoir" } else { "the export line" }
+        found.push(in_upgrade(upgrade, "\"{item.name}\" is cut off from {end} in every plan"))
+      }
+
+      at += 1
+    }
+  }
+
+  found
+}
+
+fn in_upgrade(upgrade: Upgrade, warning: Str) -> Text {
+  "in the upgrade \"{upgrade.name}\", {warning}"
 }
 
 // Upgrades only meet in a plan, where one may be meant to use a junction that another brings in, or

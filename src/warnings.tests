@@ -193,3 +193,18 @@ test "items that differ only in capitals get the warnings that junctions would, 
   expect between.map(quoted_in).sorted() == split_names(disputed(brought_in), known: []).sorted()
   expect (alone + between).all(warning => warning.contains(" are different items, "))
 }
+
+test "even an alternative connects an item, and only one that's added and not backward is named" {
+  lines: List<Text> = [
+    "item Idle: reservoir -> nowhere: 1",
+    "upgrade Drill",
+    "add New: reservoir -> template: 1",
+    "add Back: export -> spur: 1",
+    "upgrade Lay",
+    "change Idle: 2",
+    "add New: template -> export: 1",
+    "add Spur: sput -> export: 1",
+  ]
+  expect in_every_plan(description.parse(lines.join("\n")))
+    == [`in the upgrade "Lay", "Spur" is cut off from the reservoir in every plan`]
+}
