@@ -124,6 +124,23 @@ test "platforms with many items side by side get their reports" with scenarios {
   })
 }
 
+// The owner gave this case. Its last few wells are enough to show how the work grows.
+test "wells on wide flowlines take no more groups than without them" with scenarios {
+  lines = case_file("wide-flowlines.platform").lines().last_items(2 * 6 + 1).map(line => "{line}\n")
+  straight = lines.filter(line => not line.starts_with("item Flowline")).map(line => {
+    if line.cut_text("head ") is (before, some(rest)) {
+      "{before}manifold{rest[rest.find_or_end(':')..]}"
+    } else {
+      line
+    }
+  })
+
+  with_tool(() => {
+    expect run_command("--groups -", input: lines.join(""))
+      == run_command("--groups -", input: straight.join(""))
+  })
+}
+
 test "costs alone change nothing in the report" with scenarios {
   with_tool(() => {
     expect run_command("-", input: case_file("some-costs.platform"))
