@@ -1,5 +1,5 @@
 import ./description
-import ./model { Machine }
+import ./model { Junction, Machine, Modes }
 import ./network { Link }
 import ./platform { State }
 import ./samples { Sample, platform_of }
@@ -25,7 +25,7 @@ test "each combination is in one group, which has its flow and its bottlenecks" 
   }
 }
 
-// The claims would allow a group for every combination. So the next three tests check that an item
+// The claims would allow a group for every combination. So the next four tests check that an item
 // doesn't divide the combinations where it makes no difference.
 type Placement = before | after | nowhere
 
@@ -75,6 +75,46 @@ test "an item's own line takes it out of its bank, and adds no groups beyond tha
 
   expect Groups.of(with_lines(plain, placements, item => item)).count()
     == Groups.of(with_lines(plain, just_apart, item => item)).count()
+}
+
+// A well with a junction of its own. Its line leads to a later well's junction, or to the far end.
+data Spur { well: Modes, skipped: u8, line: Modes }
+type Spurs = List<Spur> where it.size <= 5
+
+test "wells behind lines that are only just wide enough take no more groups than without them" (
+  sample: Sample,
+  spurs: Spurs,
+  far_end: Junction,
+  is_written_backward: Bool,
+) {
+  rest = platform_of(sample.machines())
+  first_head = 5
+  var straight = rest, gathered = rest
+  var lines = List<(Link, Item)>(), behind = List.filled(spurs.size + 1, 0)
+  for at, spur in spurs {
+    well = item_with(spur.well, more: 0)
+    straight.add(Link { from: 0, to: far_end }, well)
+    gathered.add(Link { from: 0, to: first_head + at }, well)
+
+    next = at + 1 + Int(spur.skipped) % (spurs.size - at)
+    behind[at] += Int(well.highest_capacity())
+    behind[next] += behind[at]
+    link = Link {
+      from: first_head + at,
+      to: if next < spurs.size { first_head + next } else { far_end },
+    }
+
+    lines.push((link, item_with(spur.line, more: behind[at] + 1)))
+  }
+
+  if is_written_backward { lines.reverse() }
+  for (link, line) in lines { gathered.add(link, line) }
+  expect Groups.of(gathered).count() <= Groups.of(straight).count()
+}
+
+fn item_with(modes: Modes, more: Int) -> Item {
+  states = modes.map(((capacity, weight)) => State { capacity: capacity + more, weight })
+  Item { name: "Item", states }
 }
 
 test "an item that can't bring anything to the export line adds no groups" (
