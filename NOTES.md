@@ -24,6 +24,9 @@ None.
 12. A `required` line changes nothing without `--budget`, and never changes the ranking. A
     description that has none gets the report that it would if there were no such word.
 13. A warning never changes the report or the exit code.
+14. A line that's the only way out of its junction, and at its lowest is wider than all the wells
+    behind it at their best, takes about the time that writing those wells straight to its far end
+    would. That's decided afresh for each upgrade and each plan, and never changes a figure.
 
 ## Other rules
 - `--groups` counts the present platform's groups alone. Its line comes after any warnings, and has

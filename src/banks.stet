@@ -1,32 +1,37 @@
-// Items that run from the same junction to the same junction make a bank. To the flow, a bank is
-// one link with the total of their capacities. An item with no other beside it is a bank of one.
+// Items that run from the same junction to the same junction make a bank, and so do those that only
+// wide lines keep apart. To the flow, a bank is one link with the total of their capacities. An
+// item with no other beside it is a bank of one.
 part proofs/banks
 
 import ./network { Link, Network, Rate, Side }
 import ./platform { Item, Platform, is_combination }
 import ./rules { delivers, leads_over, surplus, width }
 import ./totals { can_make }
+import ./wide_lines { merged_network }
 
 pub type Banks {
   pub readonly platform: Platform,
-  // This has the platform's junctions, and a link for each bank.
+  // The platform's network, with the two ends of each wide line made one junction.
+  pub readonly merged: Network,
+  // This has the same junctions as that, and a link for each bank.
   pub readonly network: Network,
   // For each item, the position of its bank.
   pub readonly bank_of: List<Size>,
 }
-  claim @network.links_at.size == @platform.network.links_at.size
-  claim @bank_of.size == @platform.items.size
+  claim @network.links_at.size == @merged.links_at.size
+  claim @bank_of.size == @platform.items.size and @bank_of.size == @merged.links.size
   claim every item, bank in @bank_of {
-    bank < @network.links.size and @network.links[bank] == @platform.network.links[item]
+    bank < @network.links.size and @network.links[bank] == @merged.links[item]
   }
 
 pub fn Banks.of(take platform: Platform) -> Banks {
   claim result.platform == old platform
 
-  var network = platform.network.without_links()
+  merged = merged_network(platform)
+  var network = merged.without_links()
   var bank_of = List<Size>(), positions = Map<Link, Size>()
-  for at, link in platform.network.links {
-    invariant network.links_at.size == platform.network.links_at.size and bank_of.size == at
+  for at, link in merged.links {
+    invariant network.links_at.size == merged.links_at.size and bank_of.size == at
     invariant every known, bank in positions { network.links.get(bank) == known }
 
     if not positions.has(link) {
@@ -37,7 +42,7 @@ pub fn Banks.of(take platform: Platform) -> Banks {
     bank_of.push(positions[link])
   }
 
-  Banks { platform, network, bank_of }
+  Banks { platform, merged, network, bank_of }
 }
 
 // Those of these items that are in the bank. They may be just the platform's first few.

@@ -13,9 +13,11 @@ test "a bank has the items that run the same way, wherever they're written" {
     == [["A", "B"], ["Back"], ["Out"]]
 }
 
-test "two items are in one bank just when they have the same link" (sample: Sample) {
+test "two items are in one bank just when they have the same link, once wide lines are merged" (
+  sample: Sample,
+) {
   banks = Banks.of(platform_of(sample.machines()))
-  links = banks.platform.network.links
+  links = banks.merged.links
   expect banks.bank_of.map(bank => banks.network.links[bank]) == links
   expect banks.network.links.size == Set.of(links).size
 }

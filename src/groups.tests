@@ -7,13 +7,11 @@ import ./samples { Sample, platform_of }
 test "each combination is in one group, which has its flow and its bottlenecks" (sample: Sample) {
   machines = sample.machines()
   groups = Groups.of(platform_of(machines)).list()
-  links = Banks.of(platform_of(machines)).network.links
+  banks = Banks.of(platform_of(machines))
   for combination in model.combinations(machines) {
     pipes = combination.pipes
-    totals = links.map(link => {
-      pipes.filter(pipe => pipe.from == link.from and pipe.to == link.to).sum(pipe => pipe.capacity)
-    })
-
+    var totals = List.filled(banks.network.links.size, 0)
+    for at, pipe in pipes { totals[banks.bank_of[at]] += pipe.capacity }
     homes = groups.filter(group => every bank, floor in group.block.floor {
       totals[bank] == floor or (totals[bank] > floor and not group.block.is_fixed[bank])
     })
@@ -52,17 +50,34 @@ fn with_lines(plain: Platform, placements: [Placement], line_of: fn(Size) -> Siz
   piped
 }
 
-test "a line that's too wide to hold anything back adds no groups" (
+// For each item but the lines, the first such item that's in its bank.
+fn bank_mates(platform: Platform) -> List<Size?> {
+  var banks = List<Size>()
+  for at, bank in Banks.of(platform).bank_of {
+    if platform.items[at].name != "Line" { banks.push(bank) }
+  }
+
+  banks.map(bank => banks.find(bank))
+}
+
+// Where a line is put can decide which junctions are merged, and so which items make a bank.
+fn expect_as_many_groups(one: Platform, other: Platform) {
+  if bank_mates(one) == bank_mates(other) {
+    expect Groups.of(one).count() == Groups.of(other).count()
+  }
+}
+
+test "a line that's too wide to hold anything back adds no groups, unless it divides a bank" (
   sample: Sample,
   placements: [Placement; 6],
 ) {
   plain = platform_of(sample.machines())
-  bank_of = Banks.of(plain).bank_of
-  piped = with_lines(plain, placements, item => bank_of[item])
-  expect Groups.of(piped).count() == Groups.of(plain).count()
+  links = plain.network.links
+  piped = with_lines(plain, placements, item => links.find(links[item]) else panic("it's there"))
+  expect_as_many_groups(piped, plain)
 }
 
-test "an item's own line takes it out of its bank, and adds no groups beyond that" (
+test "an item's own line may take it out of its bank, and adds no groups beyond that" (
   sample: Sample,
   placements: [Placement; 6],
 ) {
@@ -73,8 +88,10 @@ test "an item's own line takes it out of its bank, and adds no groups beyond tha
     if is_alone or placements[at] == :nowhere { Placement.nowhere } else { Placement.before }
   })
 
-  expect Groups.of(with_lines(plain, placements, item => item)).count()
-    == Groups.of(with_lines(plain, just_apart, item => item)).count()
+  expect_as_many_groups(
+    with_lines(plain, placements, item => item),
+    with_lines(plain, just_apart, item => item),
+  )
 }
 
 // A well with a junction of its own. Its line leads to a later well's junction, or to the far end.
@@ -151,14 +168,16 @@ test "totals that make no difference are never worked out" {
 }
 
 test "wells on their own flowlines to a tight separator are told apart by the first that runs" {
+  // Any one well fills the separator, and there's one more group in which they're all down. With
+  // flowlines that are wider than they are, the wells are one bank.
+  (flowline, count) = each(("10000", 13), ("10000.000001", 2))
   var text = "item Separator: manifold -> export: 5000\n"
   for n in 0..12 {
     text.add("item Well {n}: reservoir -> head {n}: 10000 at 95%, 0 at 5%\n")
-    text.add("item Flowline {n}: head {n} -> manifold: 12000\n")
+    text.add("item Flowline {n}: head {n} -> manifold: {flowline}\n")
   }
 
-  // Any one well fills the separator, and there's one more group in which they're all down.
-  expect Groups.of(description.parse(text).platform).count() == 13
+  expect Groups.of(description.parse(text).platform).count() == count
 }
 
 test "a platform with no items has one group, which delivers nothing" {

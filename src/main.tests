@@ -117,6 +117,8 @@ test "platforms with many items side by side get their reports" with scenarios {
     ("thirty-wells", "-", ""),
     ("pumps-behind-separator", "-", ""),
     ("scattered-bank", "--exact -", backward),
+    ("wide-flowlines", "-", ""),
+    ("wide-header", "-", ""),
   )
   with_tool(() => {
     ran = run_command(arguments, input: case_file("{name}.platform"))

@@ -61,3 +61,20 @@ pub fn Network.add(edit self, link: Link) {
   @links_at[link.to].push(@links.size)
   @links.push(link)
 }
+
+// Whether each junction can be reached from `start`. `far_end` gives the junction that the link at
+// a position leads to, or none if it isn't to be followed.
+pub fn Network.reachable(self, start: Size, far_end: fn(Size) -> Size?) -> List<Bool> {
+  var is_reached = List.filled(@junction_count(), false), waiting: List<Size> = [start]
+  is_reached[start] = true
+  while waiting.pop() is some(junction) {
+    for link in @links_at[junction] {
+      if far_end(link) is some(next) and not is_reached[next] {
+        is_reached[next] = true
+        waiting.push(next)
+      }
+    }
+  }
+
+  is_reached
+}

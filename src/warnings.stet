@@ -1,7 +1,7 @@
 // Points out equipment that's backward or cut off, and names that differ only in capitals. Each is
 // often a slip. None is an error, since a well may be waiting for the upgrade that connects it.
 import ./description { Description }
-import ./network { Link, Network, export_line, reservoir }
+import ./network { Network, export_line, reservoir }
 import ./plans { platform_after }
 import ./platform { Item, Platform, Upgrade }
 
@@ -100,8 +100,8 @@ type Misroute = out_of_export | into_reservoir | unfed | undrained
 
 // There's one for each item, which is none if its route looks right.
 fn misroutes(network: Network) -> List<Misroute?> {
-  is_fed = reachable(network, reservoir, link => link.to)
-  is_drained = reachable(network, export_line, link => link.from)
+  is_fed = network.reachable(reservoir, at => network.links[at].to)
+  is_drained = network.reachable(export_line, at => network.links[at].from)
   network.links.map(link => {
     if link.from == export_line { return Misroute.out_of_export }
     if link.to == reservoir { return Misroute.into_reservoir }
@@ -124,16 +124,4 @@ fn route_warnings(platform: Platform, from_item: Size) -> List<Text> {
   }
 
   found
-}
-
-// Whether each junction can be reached from `start`, by following links to their `far_end`.
-fn reachable(network: Network, start: Size, far_end: fn(Link) -> Size) -> List<Bool> {
-  var is_reached = List.filled(network.junction_count(), false), waiting: List<Size> = [start]
-  while waiting.pop() is some(junction) {
-    if is_reached[junction] { continue }
-    is_reached[junction] = true
-    for link in network.links_at[junction] { waiting.push(far_end(network.links[link])) }
-  }
-
-  is_reached
 }

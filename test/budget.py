@@ -34,6 +34,9 @@ assert report(399, case("forty-upgrades.platform")) == case("forty-upgrades.repo
 booster = case("twelve-upgrades.platform").replace("New booster\n", "New booster\n  required\n")
 assert report(8000, booster) == case("required-booster.report")
 
+# And this one, in which each plan has its own wide flowlines.
+assert report(1000, case("satellite-flowlines.platform")) == case("satellite-flowlines.report")
+
 # Money for everything changes nothing about what less would buy.
 for_less = last_table(case("twelve-upgrades.report"))
 for_all = last_table(report(30000, case("twelve-upgrades.platform")))

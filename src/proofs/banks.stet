@@ -17,10 +17,10 @@ spec fn if_in_bank(bank_of: [Size], item: Int, bank: Int, amount: Int) -> Int {
 // Adding up some items is the same as adding up their banks.
 proof fn adds_up_by_bank(banks: Banks, rates: [Rate], totals: [Rate], holds: fn(Link) -> Bool) {
   require banks.adds_up(rates, totals)
-  claim total_where(banks.platform.network.links, rates, holds)
+  claim total_where(banks.merged.links, rates, holds)
     == total_where(banks.network.links, totals, holds)
 
-  (links, bank_of) = (banks.platform.network.links, banks.bank_of)
+  (links, bank_of) = (banks.merged.links, banks.bank_of)
   (items, all_banks) = (range_list(0, rates.size), range_list(0, totals.size))
   prove every item in items {
     rate_if(links, rates, item, holds)
@@ -52,8 +52,7 @@ proof fn adds_up_by_bank(banks: Banks, rates: [Rate], totals: [Rate], holds: fn(
 
 pub proof fn cut_is_as_wide(banks: Banks, capacities: [Rate], totals: [Rate], cut: [Side]) {
   require banks.adds_up(capacities, totals)
-  claim width(banks.platform.network.links, capacities, cut)
-    == width(banks.network.links, totals, cut)
+  claim width(banks.merged.links, capacities, cut) == width(banks.network.links, totals, cut)
 
   adds_up_by_bank(banks, capacities, totals, link => leads_over(link, cut))
 }
@@ -67,11 +66,11 @@ proof fn surplus_is_in_less_out(links: [Link], rates: [Rate], junction: Int) {
 
 proof fn surplus_is_the_same(banks: Banks, rates: [Rate], totals: [Rate], junction: Int) {
   require banks.adds_up(rates, totals)
-  claim surplus(banks.platform.network.links, rates, junction)
+  claim surplus(banks.merged.links, rates, junction)
     == surplus(banks.network.links, totals, junction)
 
   // What enters the junction is the same for items as for banks, and so is what leaves.
-  surplus_is_in_less_out(banks.platform.network.links, rates, junction)
+  surplus_is_in_less_out(banks.merged.links, rates, junction)
   surplus_is_in_less_out(banks.network.links, totals, junction)
   adds_up_by_bank(banks, rates, totals, link => link.to == junction)
   adds_up_by_bank(banks, rates, totals, link => link.from == junction)
@@ -119,7 +118,7 @@ pub proof fn flow_is_shared_out(
   amount: Int,
 ) {
   require banks.adds_up(capacities, totals), delivers(banks.network, totals, flows, amount)
-  claim any rates: List<Rate> { delivers(banks.platform.network, capacities, rates, amount) }
+  claim any rates: List<Rate> { delivers(banks.merged, capacities, rates, amount) }
 
   rates = shares(capacities, banks.bank_of, flows)
   prove every bank in 0..flows.size { flows[bank] == total_in(rates, banks.bank_of, bank) } by {
@@ -127,13 +126,12 @@ pub proof fn flow_is_shared_out(
   }
 
   prove every junction in 0..banks.network.links_at.size {
-    surplus(banks.platform.network.links, rates, junction)
-      == surplus(banks.network.links, flows, junction)
+    surplus(banks.merged.links, rates, junction) == surplus(banks.network.links, flows, junction)
   } by {
     surplus_is_the_same(banks, rates, flows, junction)
   }
 
-  prove delivers(banks.platform.network, capacities, rates, amount)
+  prove delivers(banks.merged, capacities, rates, amount)
 }
 
 // In any combination, each bank's total is one that its items can make, and is a Rate.

@@ -6,14 +6,14 @@ proof fn items_match_banks(banks: Banks, capacities: [Rate], totals: [Rate], thr
   require banks.adds_up(capacities, totals)
   require is_maximum(banks.network, totals, throughput)
   require fills_a_cut(banks.network, totals, throughput)
-  claim is_maximum(banks.platform.network, capacities, throughput)
-  claim fills_a_cut(banks.platform.network, capacities, throughput)
-  claim every link in banks.platform.network.links {
-    is_bottleneck(banks.platform.network, capacities, throughput, link)
+  claim is_maximum(banks.merged, capacities, throughput)
+  claim fills_a_cut(banks.merged, capacities, throughput)
+  claim every link in banks.merged.links {
+    is_bottleneck(banks.merged, capacities, throughput, link)
       == is_bottleneck(banks.network, totals, throughput, link)
   }
 
-  written = banks.platform.network
+  written = banks.merged
   prove every cut: List<Side> {
     is_cut(written, cut) == is_cut(banks.network, cut)
       and width(written.links, capacities, cut) == width(banks.network.links, totals, cut)
@@ -62,13 +62,13 @@ proof fn combination_has_outcome(
   }
 
   require group.outcome.throughput == solved.throughput
-  require group.outcome.is_bottleneck.size == banks.platform.network.links.size
-  require every item, link in banks.platform.network.links {
+  require group.outcome.is_bottleneck.size == banks.merged.links.size
+  require every item, link in banks.merged.links {
     group.outcome.is_bottleneck[item]
       == (leads_over(link, cuts.first) and leads_over(link, cuts.last))
   }
 
-  claim has_outcome(banks.platform.network, capacities, group.outcome)
+  claim has_outcome(banks.merged, capacities, group.outcome)
 
   all_banks = range_list(0, banks.network.links.size)
   totals = all_banks.map(bank => Rate.of(total_in(capacities, banks.bank_of, bank)) else 0)
