@@ -1,6 +1,6 @@
 // What it means to be a flow, a maximum flow and a bottleneck. The claims elsewhere use these
 // definitions, and no code does.
-part proofs/rules
+part proofs/cuts, proofs/rules
 
 import ./network { Link, Network, Rate, Side, export_line, reservoir }
 
@@ -81,6 +81,14 @@ pub spec fn width(links: [Link], capacities: [Rate], cut: [Side]) -> Int {
 
   range_list(0, links.size)
     .sum(at => if leads_over(links[at], cut) { Int(capacities[at]) } else { 0 })
+}
+
+pub spec fn is_narrowest(network: Network, capacities: [Rate], cut: [Side]) -> Bool {
+  capacities.size == network.links.size and is_cut(network, cut) and every other: List<Side> {
+    if is_cut(network, other) {
+      width(network.links, capacities, cut) <= width(network.links, capacities, other)
+    }
+  }
 }
 
 // Some cut is just wide enough for this throughput.
