@@ -7,7 +7,7 @@ import ./network { Link, Network, Rate, Side }
 import ./platform { Item, Platform, is_combination }
 import ./rules { delivers, leads_over, surplus, width }
 import ./totals { can_make }
-import ./wide_lines { merged_network }
+import ./wide_lines { merged_network, stands_in_for }
 
 pub type Banks {
   pub readonly platform: Platform,
@@ -18,6 +18,7 @@ pub type Banks {
   // For each item, the position of its bank.
   pub readonly bank_of: List<Size>,
 }
+  claim stands_in_for(@merged, @platform)
   claim @network.links_at.size == @merged.links_at.size
   claim @bank_of.size == @platform.items.size and @bank_of.size == @merged.links.size
   claim every item, bank in @bank_of {

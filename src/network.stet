@@ -65,10 +65,48 @@ pub fn Network.add(edit self, link: Link) {
 // Whether each junction can be reached from `start`. `far_end` gives the junction that the link at
 // a position leads to, or none if it isn't to be followed.
 pub fn Network.reachable(self, start: Size, far_end: fn(Size) -> Size?) -> List<Bool> {
+  claim result.size == @links_at.size and result[start]
+
+  // Every link that's to be followed has been, and nothing else was reached.
+  claim every junction, links in @links_at {
+    every link in links {
+      if result[junction] and far_end(link) is some(next) { result.get(next) == true }
+    }
+  }
+
+  claim every junction in 0..result.size {
+    not result[junction]
+      or junction == start
+      or any link in 0..@links.size { far_end(Size(link)) == Size(junction) }
+  }
+
   var is_reached = List.filled(@junction_count(), false), waiting: List<Size> = [start]
   is_reached[start] = true
   while waiting.pop() is some(junction) {
-    for link in @links_at[junction] {
+    invariant every other, links in @links_at {
+      every link in links {
+        if is_reached[other] and not waiting.has(Size(other)) and far_end(link) is some(next) {
+          is_reached.get(next) == true
+        }
+      }
+    }
+
+    spec was_reached = is_reached
+    spec was_waiting = waiting
+    for tried, link in @links_at[junction] {
+      invariant every other in was_waiting { waiting.has(other) }
+      invariant is_reached.size == was_reached.size and every other in 0..is_reached.size {
+        if was_reached[other] {
+          is_reached[other]
+        } else {
+          not is_reached[other] or waiting.has(Size(other))
+        }
+      }
+
+      invariant every earlier in @links_at[junction][..tried] {
+        if far_end(earlier) is some(next) { is_reached.get(next) == true }
+      }
+
       if far_end(link) is some(next) and not is_reached[next] {
         is_reached[next] = true
         waiting.push(next)

@@ -25,6 +25,8 @@ pub fn Item.lowest_capacity(self) -> Rate {
 }
 
 pub fn Item.highest_capacity(self) -> Rate {
+  claim every state in @states { state.capacity <= result }
+
   @states.map(state => state.capacity).max() else panic("an item has a state")
 }
 

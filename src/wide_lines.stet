@@ -1,16 +1,43 @@
 // A line that's the only way out of its junction, and is always wider than whatever can get to it,
 // holds nothing back. So its junction can be merged with the one that it leads to, and then wells
 // on such flowlines, or along such a header, make one bank.
-import ./network { Link, Network, Rate, export_line, reservoir }
-import ./platform { Platform }
+part proofs/wide_lines
+
+import ./groups { Outcome, has_outcome }
+import ./network { Link, Network, Rate, Side, export_line, reservoir }
+import ./platform { Item, Platform, is_combination }
+import ./rules { fills_a_cut, is_bottleneck, is_cut, is_maximum, is_narrowest, leads_over, width }
+
+// In each combination, the items as they were written have this network's flow and bottlenecks.
+pub spec fn stands_in_for(merged: Network, platform: Platform) -> Bool {
+  merged.links.size == platform.items.size and every capacities: List<Rate> {
+    every outcome: Outcome {
+      if is_combination(platform.items, capacities) and has_outcome(merged, capacities, outcome) {
+        has_outcome(platform.network, capacities, outcome)
+      }
+    }
+  }
+}
 
 // Each item keeps its position. A wide line now runs from its far end to itself, and crosses no
 // cut.
 pub fn merged_network(platform: Platform) -> Network {
+  claim stands_in_for(result, platform)
+
   ends = far_ends(platform)
   var merged = platform.network.without_links()
   for link in platform.network.links {
     merged.add(Link { from: ends[link.from], to: ends[link.to] })
+  }
+
+  prove every capacities: List<Rate> {
+    every outcome: Outcome {
+      if is_combination(platform.items, capacities) and has_outcome(merged, capacities, outcome) {
+        has_outcome(platform.network, capacities, outcome)
+      }
+    }
+  } by {
+    merging_keeps_outcome(platform, merged, ends, capacities, outcome)
   }
 
   merged
@@ -18,6 +45,8 @@ pub fn merged_network(platform: Platform) -> Network {
 
 // For each junction, the one that it's merged with, or else itself.
 fn far_ends(platform: Platform) -> List<Size> {
+  claim are_far_ends(platform, result)
+
   network = platform.network
   best = platform.items.map(item => item.highest_capacity())
 
@@ -29,11 +58,10 @@ fn far_ends(platform: Platform) -> List<Size> {
   var ends =
     List.filled_by(is_drained.size, at => Size(if is_drained[at] { at } else { reservoir }))
   for junction in export_line + 1..ends.size {
-    line = only_way_out(platform, ends, junction) else continue
-    if not is_wide(network, best, network.links[line], platform.items[line].lowest_capacity()) {
-      continue
-    }
+    invariant are_far_ends(platform, ends)
 
+    line = only_way_out(platform, ends, junction) else continue
+    if not is_wide(platform, best, line) { continue }
     far_end = ends[network.links[line].to]
     ends = ends.map(end => if end == junction { far_end } else { end })
   }
@@ -43,6 +71,15 @@ fn far_ends(platform: Platform) -> List<Size> {
 
 // Lines side by side are one way out, and it's enough if one of them is wide.
 fn only_way_out(platform: Platform, ends: [Size], junction: Size) -> Size? {
+  proved require ends.size == platform.network.links_at.size and junction < ends.size
+  claim if result is some(at) {
+    platform.network.links.get(at) is some(line)
+      and line.from == junction
+      and every link in platform.network.links {
+        link.from != junction or link.to == line.to or ends[link.to] == reservoir
+      }
+  }
+
   links = platform.network.links
   exits = platform.network.links_at[junction].filter(
     at => links[at].from == junction and ends[links[at].to] != reservoir
@@ -52,26 +89,51 @@ fn only_way_out(platform: Platform, ends: [Size], junction: Size) -> Size? {
 }
 
 // Whether all that can enter the junctions behind a line is less than its lowest capacity.
-fn is_wide(network: Network, best: [Rate], line: Link, lowest: Rate) -> Bool {
+fn is_wide(platform: Platform, best: [Rate], line: Size) -> Bool {
+  proved require are_ceilings(platform.items, best) and line < best.size
+  claim if result {
+    pulls_upstream(platform, platform.network.links[line].from, platform.network.links[line].to)
+  }
+
+  lowest = platform.items[line].lowest_capacity()
   if lowest == 0 { return false }
 
   // What comes back from the line's far end, or from the export line, never needs this line.
-  links = network.links
+  (network, links) = (platform.network, platform.network.links)
   feeds = List.filled_by(links.size, at => {
-    if links[at].from == line.to or links[at].from == export_line { Rate(0) } else { best[at] }
+    if links[at].from == links[line].to or links[at].from == export_line {
+      Rate(0)
+    } else {
+      best[at]
+    }
   })
 
   // The wells start where the supply is too large for the line, which is usually at the reservoir.
   is_flooded =
     network.reachable(reservoir, at => if feeds[at] >= lowest { links[at].to } else { none })
-  if is_flooded[line.from] { return false }
-  is_behind = network.reachable(line.from, at => {
+  if is_flooded[links[line].from] { return false }
+  is_behind = network.reachable(links[line].from, at => {
     if feeds[at] > 0 and not is_flooded[links[at].from] { links[at].from } else { none }
   })
 
   var entering: Rate = 0
-  for at, link in links {
-    if is_behind[link.to] and not is_behind[link.from] { entering += feeds[at] }
+  for done, link in links {
+    invariant entering
+      == range_list(0, done).sum(at => brought_behind(links[at], feeds[at], is_behind))
+
+    if is_behind[link.to] and not is_behind[link.from] { entering += feeds[done] }
+  }
+
+  prove every capacities: List<Rate> {
+    every cut: List<Side> {
+      if entering < lowest
+          and is_combination(platform.items, capacities)
+          and is_narrowest(network, capacities, cut) {
+        not leads_over(links[line], cut)
+      }
+    }
+  } by {
+    wide_line_is_not_cut(network, capacities, cut, line, feeds, is_behind)
   }
 
   entering < lowest

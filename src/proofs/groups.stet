@@ -68,7 +68,7 @@ proof fn combination_has_outcome(
       == (leads_over(link, cuts.first) and leads_over(link, cuts.last))
   }
 
-  claim has_outcome(banks.merged, capacities, group.outcome)
+  claim has_outcome(banks.platform.network, capacities, group.outcome)
 
   all_banks = range_list(0, banks.network.links.size)
   totals = all_banks.map(bank => Rate.of(total_in(capacities, banks.bank_of, bank)) else 0)
@@ -80,4 +80,5 @@ proof fn combination_has_outcome(
 
   flow.cuts_decide(banks.network, group.block.floor, totals, solved, outermost, cuts)
   items_match_banks(banks, capacities, totals, solved.throughput)
+  prove has_outcome(banks.merged, capacities, group.outcome)
 }

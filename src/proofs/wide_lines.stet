@@ -1,0 +1,205 @@
+// Why merging a wide line's ends changes neither the maximum flow nor the bottlenecks.
+part of wide_lines
+
+// In any combination, a narrowest cut that has the one junction upstream has the other there too.
+spec fn pulls_upstream(platform: Platform, one: Size, other: Size) -> Bool {
+  every capacities: List<Rate> {
+    every cut: List<Side> {
+      if is_combination(platform.items, capacities)
+          and is_narrowest(platform.network, capacities, cut)
+          and cut.get(one) == :upstream {
+        cut.get(other) == :upstream
+      }
+    }
+  }
+}
+
+spec fn are_ceilings(items: [Item], best: [Rate]) -> Bool {
+  best.size == items.size and every at, item in items {
+    every state in item.states { state.capacity <= best[at] }
+  }
+}
+
+// What a link can bring into the junctions that are behind a line.
+spec fn brought_behind(link: Link, feed: Rate, is_behind: [Bool]) -> Int {
+  if is_behind.get(link.to) == true and is_behind.get(link.from) == false { feed } else { 0 }
+}
+
+// A cut across the line gets narrower if the junctions behind the line are moved downstream.
+proof fn wide_line_is_not_cut(
+  network: Network,
+  capacities: [Rate],
+  cut: [Side],
+  line: Size,
+  feeds: [Rate],
+  is_behind: [Bool],
+) {
+  require is_narrowest(network, capacities, cut), line < network.links.size
+  require feeds.size == network.links.size, is_behind.size == cut.size
+  require is_behind[network.links[line].from], not is_behind[reservoir]
+  require every at, link in network.links {
+    link.from == network.links[line].to or link.from == export_line or capacities[at] <= feeds[at]
+  }
+
+  require range_list(0, feeds.size)
+      .sum(at => brought_behind(network.links[at], feeds[at], is_behind))
+    < capacities[line]
+  claim not leads_over(network.links[line], cut)
+
+  (links, all) = (network.links, range_list(0, network.links.size))
+  moved = range_list(0, cut.size).map(at => if is_behind[at] { Side.downstream } else { cut[at] })
+  prove is_cut(network, moved)
+  if leads_over(links[line], cut) {
+    without = capacities.with_item_at(line, 0)
+    rules.width_after_change(links, capacities, line, 0, cut)
+    prove every at in all {
+      (if leads_over(links[at], moved) { Int(capacities[at]) } else { 0 })
+        <= (if leads_over(links[at], cut) { Int(without[at]) } else { 0 })
+          + brought_behind(links[at], feeds[at], is_behind)
+    }
+
+    prove width(links, capacities, moved)
+      <= width(links, without, cut) + all.sum(at => brought_behind(links[at], feeds[at], is_behind))
+  }
+}
+
+// Each junction's end is upstream whenever it is. A link from a junction that has been merged leads
+// to the same end, or to a dead end.
+spec fn are_far_ends(platform: Platform, ends: [Size]) -> Bool {
+  ends.size == platform.network.links_at.size
+    and ends[reservoir] == reservoir
+    and ends[export_line] == export_line
+    and (every junction, end in ends {
+      end < ends.size and pulls_upstream(platform, Size(junction), end)
+    })
+    and every link in platform.network.links {
+      ends[link.from] == link.from or ends[link.to] == ends[link.from] or ends[link.to] == reservoir
+    }
+}
+
+spec fn is_merged(merged: Network, written: Network, ends: [Size]) -> Bool {
+  merged.links_at.size == written.links_at.size
+    and ends.size == written.links_at.size
+    and merged.links.size == written.links.size
+    and every at, link in written.links {
+      merged.links[at] == Link { from: ends[link.from], to: ends[link.to] }
+    }
+}
+
+// The cut of the platform as written that has each junction on the same side as its end.
+spec fn as_written(cut: [Side], ends: [Size]) -> [Side] {
+  ends.map(end => cut.get(end) else Side.upstream)
+}
+
+proof fn merged_cut_is_written(
+  platform: Platform,
+  merged: Network,
+  ends: [Size],
+  capacities: [Rate],
+  cut: [Side],
+) {
+  require are_far_ends(platform, ends), is_merged(merged, platform.network, ends)
+  require is_cut(merged, cut), capacities.size == merged.links.size
+  claim is_cut(platform.network, as_written(cut, ends))
+  claim every at, link in platform.network.links {
+    leads_over(link, as_written(cut, ends)) == leads_over(merged.links[at], cut)
+  }
+
+  claim width(platform.network.links, capacities, as_written(cut, ends))
+    == width(merged.links, capacities, cut)
+}
+
+proof fn merging_adds_nothing_to_narrowest_cut(
+  platform: Platform,
+  merged: Network,
+  ends: [Size],
+  capacities: [Rate],
+  cut: [Side],
+) {
+  require are_far_ends(platform, ends), is_merged(merged, platform.network, ends)
+  require is_combination(platform.items, capacities),
+    is_narrowest(platform.network, capacities, cut)
+  claim every at, link in platform.network.links {
+    if leads_over(merged.links[at], cut) { leads_over(link, cut) }
+  }
+
+  claim width(merged.links, capacities, cut) <= width(platform.network.links, capacities, cut)
+}
+
+// Going from each cut to a narrower one ends at a narrowest cut, which merging doesn't widen.
+proof fn no_written_cut_is_narrower(
+  platform: Platform,
+  merged: Network,
+  ends: [Size],
+  capacities: [Rate],
+  throughput: Int,
+  cut: [Side],
+) {
+  require are_far_ends(platform, ends), is_merged(merged, platform.network, ends)
+  require is_combination(platform.items, capacities), is_maximum(merged, capacities, throughput)
+  require is_cut(platform.network, cut)
+  claim throughput <= width(platform.network.links, capacities, cut)
+  decreases width(platform.network.links, capacities, cut)
+
+  links = platform.network.links
+  if is_narrowest(platform.network, capacities, cut) {
+    merging_adds_nothing_to_narrowest_cut(platform, merged, ends, capacities, cut)
+    rules.cut_limits_maximum(merged, capacities, throughput, cut)
+  } else {
+    prove every other: List<Side> {
+      if is_cut(platform.network, other)
+          and width(links, capacities, other) < width(links, capacities, cut) {
+        throughput <= width(links, capacities, other)
+      }
+    } by {
+      no_written_cut_is_narrower(platform, merged, ends, capacities, throughput, other)
+    }
+  }
+}
+
+proof fn merging_keeps_outcome(
+  platform: Platform,
+  merged: Network,
+  ends: [Size],
+  capacities: [Rate],
+  outcome: Outcome,
+) {
+  require are_far_ends(platform, ends), is_merged(merged, platform.network, ends)
+  require is_combination(platform.items, capacities), has_outcome(merged, capacities, outcome)
+  claim has_outcome(platform.network, capacities, outcome)
+
+  (written, throughput) = (platform.network, outcome.throughput)
+  prove every cut: List<Side> {
+    if is_cut(written, cut) { throughput <= width(written.links, capacities, cut) }
+  } by {
+    no_written_cut_is_narrower(platform, merged, ends, capacities, throughput, cut)
+  }
+
+  // Each narrowest cut of the merged network is one of the platform's, with the same items.
+  prove every cut: List<Side> {
+    if is_cut(merged, cut) and width(merged.links, capacities, cut) == throughput {
+      is_maximum(written, capacities, throughput)
+        and fills_a_cut(written, capacities, throughput)
+        and every at, link in written.links {
+          if is_bottleneck(written, capacities, throughput, link) {
+            leads_over(merged.links[at], cut)
+          }
+        }
+    }
+  } by {
+    merged_cut_is_written(platform, merged, ends, capacities, cut)
+    rules.narrowest_cut_gives_maximum(written, capacities, as_written(cut, ends))
+  }
+
+  // Each of the platform's is one of the merged network's, and has all of the items that it does.
+  prove every cut: List<Side> {
+    if is_cut(written, cut) and width(written.links, capacities, cut) == throughput {
+      every at, link in written.links {
+        if is_bottleneck(merged, capacities, throughput, merged.links[at]) { leads_over(link, cut) }
+      }
+    }
+  } by {
+    merging_adds_nothing_to_narrowest_cut(platform, merged, ends, capacities, cut)
+    rules.cut_limits_maximum(merged, capacities, throughput, cut)
+  }
+}
