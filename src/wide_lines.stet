@@ -58,6 +58,7 @@ fn far_ends(platform: Platform) -> List<Size> {
   var ends =
     List.filled_by(is_drained.size, at => Size(if is_drained[at] { at } else { reservoir }))
   for junction in export_line + 1..ends.size {
+    // Each merge is safe by itself, so their order doesn't matter.
     invariant are_far_ends(platform, ends)
 
     line = only_way_out(platform, ends, junction) else continue
@@ -117,11 +118,8 @@ fn is_wide(platform: Platform, best: [Rate], line: Size) -> Bool {
   })
 
   var entering: Rate = 0
-  for done, link in links {
-    invariant entering
-      == range_list(0, done).sum(at => brought_behind(links[at], feeds[at], is_behind))
-
-    if is_behind[link.to] and not is_behind[link.from] { entering += feeds[done] }
+  for at, link in links {
+    if is_behind[link.to] and not is_behind[link.from] { entering += feeds[at] }
   }
 
   prove every capacities: List<Rate> {

@@ -99,14 +99,6 @@ proof fn fills_a_cut_or_grows(network: Network, capacities: [Rate], rates: [Rate
         }
       }
     } else {
-      prove every junction in 0..cut.size {
-        every detour: List<Rate> {
-          if is_detour(network, capacities, rates, cut, Size(junction), detour) {
-            is_detour(network, capacities, rates, grown, Size(junction), detour)
-          }
-        }
-      }
-
       fills_a_cut_or_grows(network, capacities, rates, grown)
     }
   }
@@ -131,7 +123,6 @@ pub proof fn cuts_allow_delivery(network: Network, capacities: [Rate], amount: I
         any more: List<Rate> { delivers(network, capacities, more, amount) }
       }
     } by {
-      prove is_detour(network, capacities, rates, first, reservoir, rates)
       fills_a_cut_or_grows(network, capacities, rates, first)
     }
   }

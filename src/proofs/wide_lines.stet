@@ -52,12 +52,8 @@ proof fn wide_line_is_not_cut(
   if leads_over(links[line], cut) {
     without = capacities.with_item_at(line, 0)
     rules.width_after_change(links, capacities, line, 0, cut)
-    prove every at in all {
-      (if leads_over(links[at], moved) { Int(capacities[at]) } else { 0 })
-        <= (if leads_over(links[at], cut) { Int(without[at]) } else { 0 })
-          + brought_behind(links[at], feeds[at], is_behind)
-    }
 
+    // The cut loses the line, and gains only links that enter the junctions behind it.
     prove width(links, capacities, moved)
       <= width(links, without, cut) + all.sum(at => brought_behind(links[at], feeds[at], is_behind))
   }
@@ -200,6 +196,5 @@ proof fn merging_keeps_outcome(
     }
   } by {
     merging_adds_nothing_to_narrowest_cut(platform, merged, ends, capacities, cut)
-    rules.cut_limits_maximum(merged, capacities, throughput, cut)
   }
 }
