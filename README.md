@@ -9,10 +9,10 @@ production that they recover, and chooses the best of them for a budget.
     tmp/barrels --exact examples/north-field.platform
     tmp/barrels --budget 975 examples/small.platform
 
-`--exact` prints every digit, and `-` in place of a file reads standard input. `--groups` also writes
-a line such as `Groups calculated: 8.` on standard error. The exit code is 1 for a mistake in the
-description or a budget that allows no plan, 2 for a wrong option or an unreadable file, and 3 if
-the report couldn't be written. It's 141 if a reader such as `head` stops early.
+`--exact` prints every digit, and `-` in place of a file reads standard input. `--groups` also
+writes a line such as `Groups calculated: 8.` on standard error. The exit code is 1 for a mistake in
+the description or a budget that allows no plan, 2 for a wrong option or an unreadable file, and 3
+if the report couldn't be written. It's 141 if a reader such as `head` stops early.
 
 ## Describing a platform
 
@@ -184,42 +184,70 @@ The ranking still assesses each upgrade alone. With `--budget 600`, the report e
 
 One flow calculation settles a whole group of combinations. Items that run from the same junction to
 the same junction are taken together as a *bank*, so their work grows with the number of different
-totals that they can make. Totals too high to make a difference aren't worked out. In these tables,
-each well, separator and pump has three capacities.
+totals that they can make. Totals too high to make a difference aren't worked out.
+
+**A wide line costs almost nothing.** That's one that's the only way out of its junction, and even
+at its lowest is wider than all the wells behind it at their best. Its two ends are taken as one
+junction, so wells on such flowlines, or along such a header, make a bank. This is decided afresh
+for each upgrade and each plan. A line that's only as wide as its wells, or tighter, counts in full.
+
+In these tables, each well, pump and item of a train has three capacities, unless it's shut in.
 
 | Platform | Combinations | Groups | Time |
 |-|-:|-:|-:|
-| 24 equal wells, straight to the export line | 282 billion | 115 | 0.004 s |
+| 24 equal wells, straight to the export line | 282 billion | 115 | 0.003 s |
+| 17 wells on wide flowlines to a separator | 258 million | 60 | 0.003 s |
+| 20 wells along a wide header, and two on flowlines | 94 billion | 312 | 0.003 s |
 | 30 unequal wells, two trains and three pumps | 9 × 10¹⁷ | 1,489 | 0.01 s |
 | The same with 40 wells, given to the nearest 100 | 5 × 10²² | 7,033 | 0.02 s |
 | The same with 40 wells, given to the nearest 1 | 5 × 10²² | 674,000 | 3 s |
 
-These shapes are still slow, and each further well or train multiplies the time:
-- **Routes side by side that each have a junction of their own,** with nothing tighter before or
-  behind them, such as wells on their own flowlines or trains of two separators. If a flowline never
-  holds its well back, leave it out, and the wells make a bank.
-- **A bank whose totals are nearly all different,** as when capacities have many decimal places.
-  Each total may be a level of its own, which takes memory too: 2.5 GB for the 14 wells below.
+These shapes are still slow, and nothing is printed until the run ends.
 
-| Platform | Combinations | Groups | Time |
+**Routes side by side that each have a junction of their own,** such as trains of two separators, or
+wells on flowlines that aren't wide. They're slow even behind a tighter item, or in stages of just
+two trains. Each further well, train or stage multiplies the time, and banks that are side by side
+on different routes multiply their numbers of totals in the same way.
+
+| Platform | Groups | Time |
+|-|-:|-:|
+| 12 wells, each on a flowline only as wide as it is, to the export line | 531,000 | 0.5 s |
+| 15 such wells | 14 million | 23 s |
+| Those 15, which make up to 75,000, behind a separator of 60,000 | 14 million | 29 s |
+| 17 such wells behind that separator | | over 200 s |
+| 8 trains of two separators | 1.7 million | 1.3 s |
+| 10 such trains | 60 million | 51 s |
+| 6 stages in a row, each of two such trains | 1.4 million | 1.3 s |
+| 8 such stages | 77 million | 79 s |
+
+**Flowlines that can fail,** even on shut-in wells, where nothing can flow. A line that can drop to
+0 is never wide.
+
+| Platform | Groups | Time | Memory |
 |-|-:|-:|-:|
-| 12 wells, each on its own flowline to the export line | 531,000 | 531,000 | 0.7 s |
-| 15 such wells | 14 million | 14 million | 16 s |
-| 8 trains of two separators | 43 million | 1.7 million | 1.3 s |
-| 10 such trains | 3.5 billion | 60 million | 75 s |
-| 12 wells given to 6 decimal places, straight to the export line | 531,000 | 531,000 | 2 s |
-| 14 such wells | 4.8 million | 4.8 million | 24 s |
+| 10 wells on flowlines that can fail, to a separator | 9.8 million | 8 s | 120 MB |
+| 12 such wells | | over 150 s | over 1 GB |
+| The 30 wells above, and 10 shut-in wells on such flowlines | 1.4 million | 3 s | 80 MB |
+| The same with 14 shut-in wells | 22 million | 63 s | 1.3 GB |
 
-Banks that are side by side on different routes multiply their numbers of totals in the same way.
-Each upgrade takes about as long again, though they share the machine's cores. Items that never
-change cost little.
+**A bank with very many totals.** Each may be a level of its own, so just two decimal places can
+make thirty wells take gigabytes. These wells make from 2,000 to 8,000, straight to the export line.
+
+| Platform | Groups | Time | Memory |
+|-|-:|-:|-:|
+| 30 wells, given to the nearest 1 | 133,000 | 1.5 s | 95 MB |
+| 30 wells, given to 1 decimal place | 1.3 million | 17 s | 780 MB |
+| 30 wells, given to 2 decimal places | 12 million | 284 s | 7.4 GB |
+| 14 wells, given to 6 decimal places | 4.8 million | 17 s | 2.5 GB |
+
+Each upgrade is worked out as a platform of its own, though they share the machine's cores.
 
 ## How large a budget can be
 
-Each allowed plan takes about as long as the platform itself, and the plans share the machine's
-cores. Sets that cost too much, have two alternatives or lack a required upgrade aren't worked out.
-These times are on four cores, for twelve-upgrades.platform (14 items) and forty-upgrades.platform
-(21) in test/cases, with no upgrade required.
+Each allowed plan is worked out as a platform of its own, and the plans share the machine's cores.
+Sets that cost too much, have two alternatives or lack a required upgrade aren't worked out. These
+times are on four cores, for twelve-upgrades.platform (14 items) and forty-upgrades.platform (21) in
+test/cases, with no upgrade required.
 
 | Upgrades | Budget | Allowed plans | Time |
 |-|-|-:|-:|
@@ -237,6 +265,11 @@ further upgrade doubles the time, and forty would never finish. A platform that'
 that slow for every plan. Only the best plans so far are kept, so each of these runs takes under 20
 MB. That grows with the rows of the last table: a million took 500 MB.
 
+**A plan can be far slower than today's platform,** since its upgrades together may make one of the
+slow shapes. Give the 30 wells above nine satellite wells as upgrades, each on a flowline only as
+wide as it is. The report and the ranking take 0.02 s, but a budget for all nine takes 152 s for its
+512 plans. With wide flowlines, that budget takes 0.4 s.
+
 ## What's proved, and what's tested
 
 The proofs cover the calculation, for every platform and whenever it finishes. **Reading the
@@ -248,6 +281,9 @@ Proved of the flow, before or after an upgrade:
 - No item carries more than its capacity or carries anything backward, and what enters a junction
   leaves it (src/flow.stet). That holds for each item of a bank too: the bank's flow can always be
   shared out among them in that way (src/proofs/banks.stet).
+- Taking a wide line's ends as one junction changes no production and no bottleneck. The items as
+  you wrote them, that line included, can always deliver the same production by those same rules
+  (src/wide_lines.stet). So all that follows is proved of the items as you wrote them.
 - Every combination is in exactly one group (src/groups.stet).
 - A group's production is the most that can reach the export line, in each of its combinations.
 - The bottlenecks are just the items that cross every narrowest cut forward. More capacity in one
@@ -300,8 +336,9 @@ These are only tested:
 - That a `required` line changes nothing without `--budget`.
 - That grouping saves any work, since the claims would allow a group for each combination. On drawn
   platforms, no groups are added by a line that's too wide to matter, unless it divides a bank, or
-  by an item that can't bring anything to the export line (src/groups.tests). Items side by side
-  take no more groups than one item with their totals would (src/distribution.tests).
+  by an item that's cut off or backward. Wells behind wide lines take no more groups than they would
+  if written straight to the far end (src/groups.tests). Items side by side take no more groups than
+  one item with their totals would (src/distribution.tests).
 - That a budget's time follows the number of allowed plans (src/budget.tests, test/budget.py).
 - That the calculation finishes, and doesn't crash. Indexes and overflow are checked at run time
   where they aren't proved, and a failed check stops the program.
