@@ -32,9 +32,8 @@ None.
 - `--groups` counts the present platform's groups alone. Its line comes after any warnings, and has
   no `barrels:` before it.
 - The wells behind a line are the items that leave `reservoir` and have a route to it, but not by
-  way of its own far end or `export`. If they draw on a supply that's too large for the line,
-  they're counted from there instead. Lines side by side are one way out, and a dead end or a line
-  into the reservoir is none.
+  way of its own far end or `export`. Lines side by side are one way out, with their total capacity.
+  A dead end or a line into the reservoir is no way out.
 - A capacity has up to 6 decimal places and is at most 9223372036854.775807. A chance has up to 16
   decimal places. Anything else is refused, and never rounded. Either may have an exponent, as in
   `1.2e4`.

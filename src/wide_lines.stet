@@ -1,4 +1,4 @@
-// A line that's the only way out of its junction, and is always wider than whatever can get to it,
+// A line that's the only way out of its junction, and is always wider than all the wells behind it,
 // holds nothing back. So its junction can be merged with the one that it leads to, and then wells
 // on such flowlines, or along such a header, make one bank.
 part proofs/wide_lines
@@ -61,60 +61,53 @@ fn far_ends(platform: Platform) -> List<Size> {
     // Each merge is safe by itself, so their order doesn't matter.
     invariant are_far_ends(platform, ends)
 
-    line = only_way_out(platform, ends, junction) else continue
+    line = only_way_out(network, ends, junction) else continue
     if not is_wide(platform, best, line) { continue }
-    far_end = ends[network.links[line].to]
+    far_end = ends[line.to]
     ends = ends.map(end => if end == junction { far_end } else { end })
   }
 
   ends
 }
 
-// Lines side by side are one way out, and it's enough if one of them is wide.
-fn only_way_out(platform: Platform, ends: [Size], junction: Size) -> Size? {
-  proved require ends.size == platform.network.links_at.size and junction < ends.size
-  claim if result is some(at) {
-    platform.network.links.get(at) is some(line)
-      and line.from == junction
-      and every link in platform.network.links {
-        link.from != junction or link.to == line.to or ends[link.to] == reservoir
-      }
+// Items side by side are one way out.
+fn only_way_out(network: Network, ends: [Size], junction: Size) -> Link? {
+  proved require ends.size == network.links_at.size and junction < ends.size
+  claim if result is some(line) {
+    line.from == junction and line.to < ends.size and every link in network.links {
+      link.from != junction or link == line or ends[link.to] == reservoir
+    }
   }
 
-  links = platform.network.links
-  exits = platform.network.links_at[junction].filter(
+  links = network.links
+  exits = network.links_at[junction].filter(
     at => links[at].from == junction and ends[links[at].to] != reservoir
   )
-  widest = try exits.max_by(at => platform.items[at].lowest_capacity())
-  if exits.all(at => links[at].to == links[widest].to) { widest } else { none }
+  line = links[try exits.first()]
+  if exits.all(at => links[at] == line) { line } else { none }
 }
 
-// Whether all that can enter the junctions behind a line is less than its lowest capacity.
-fn is_wide(platform: Platform, best: [Rate], line: Size) -> Bool {
-  proved require are_ceilings(platform.items, best) and line < best.size
-  claim if result {
-    pulls_upstream(platform, platform.network.links[line].from, platform.network.links[line].to)
-  }
+// Whether the wells behind a line make less at their best than its items carry at their lowest.
+fn is_wide(platform: Platform, best: [Rate], line: Link) -> Bool {
+  proved require are_ceilings(platform.items, best)
+  proved require line.from != reservoir and max(line.from, line.to) < platform.network.links_at.size
+  claim if result { pulls_upstream(platform, line.from, line.to) }
 
-  lowest = platform.items[line].lowest_capacity()
+  (network, links) = (platform.network, platform.network.links)
+  floors = List.filled_by(links.size, at => {
+    if links[at] == line { platform.items[at].lowest_capacity() } else { Rate(0) }
+  })
+
+  lowest = floors.sum()
   if lowest == 0 { return false }
 
   // What comes back from the line's far end, or from the export line, never needs this line.
-  (network, links) = (platform.network, platform.network.links)
   feeds = List.filled_by(links.size, at => {
-    if links[at].from == links[line].to or links[at].from == export_line {
-      Rate(0)
-    } else {
-      best[at]
-    }
+    if links[at].from == line.to or links[at].from == export_line { Rate(0) } else { best[at] }
   })
 
-  // The wells start where the supply is too large for the line, which is usually at the reservoir.
-  is_flooded =
-    network.reachable(reservoir, at => if feeds[at] >= lowest { links[at].to } else { none })
-  if is_flooded[links[line].from] { return false }
-  is_behind = network.reachable(links[line].from, at => {
-    if feeds[at] > 0 and not is_flooded[links[at].from] { links[at].from } else { none }
+  is_behind = network.reachable(line.from, at => {
+    if feeds[at] > 0 and links[at].from != reservoir { links[at].from } else { none }
   })
 
   var entering: Rate = 0
@@ -127,11 +120,11 @@ fn is_wide(platform: Platform, best: [Rate], line: Size) -> Bool {
       if entering < lowest
           and is_combination(platform.items, capacities)
           and is_narrowest(network, capacities, cut) {
-        not leads_over(links[line], cut)
+        not leads_over(line, cut)
       }
     }
   } by {
-    wide_line_is_not_cut(network, capacities, cut, line, feeds, is_behind)
+    wide_line_is_not_cut(network, capacities, cut, line, floors, feeds, is_behind)
   }
 
   entering < lowest

@@ -41,6 +41,11 @@ test "a junction with a way out to somewhere else isn't merged" {
   expect merged_away(["reservoir a 5", "a b 9", "a b 1", "b export 1"]) == [1, 2]
 }
 
+test "items side by side are measured by their total" {
+  expect merged_away(["reservoir a 5", "a export 3", "a export 3"]) == [1, 2]
+  expect merged_away(["reservoir a 5", "a export 3", "a export 3 at 50%, 2 at 50%"]).is_empty()
+}
+
 test "a line to a dead end, or back into the reservoir, is no way out" {
   stub = each("a stub 9", "a reservoir 9", "a b 9")
   expect merged_away(["reservoir a 5", "a export 6", stub, "b reservoir 1"]).has(1)
@@ -55,11 +60,6 @@ test "what comes back from a line's far end, or from the export line, isn't behi
     "deck export 1",
     back,
   ]).has(1)
-}
-
-test "wells may draw on a supply that's larger than their lines" {
-  expect merged_away(["reservoir field 99", "field a 5", "a export 6", "field b 5", "b export 6"])
-    == [2, 4]
 }
 
 test "capacities that add up to more than an Int holds are too much for any line" {

@@ -30,32 +30,32 @@ proof fn wide_line_is_not_cut(
   network: Network,
   capacities: [Rate],
   cut: [Side],
-  line: Size,
+  line: Link,
+  floors: [Rate],
   feeds: [Rate],
   is_behind: [Bool],
 ) {
-  require is_narrowest(network, capacities, cut), line < network.links.size
-  require feeds.size == network.links.size, is_behind.size == cut.size
-  require is_behind[network.links[line].from], not is_behind[reservoir]
+  require is_narrowest(network, capacities, cut), is_behind.size == cut.size
+  require floors.size == network.links.size, feeds.size == network.links.size
+  require is_behind.get(line.from) == true, not is_behind[reservoir]
   require every at, link in network.links {
-    link.from == network.links[line].to or link.from == export_line or capacities[at] <= feeds[at]
+    floors[at] <= (if link == line { capacities[at] } else { 0 })
+      and (link.from == line.to or link.from == export_line or capacities[at] <= feeds[at])
   }
 
   require range_list(0, feeds.size)
       .sum(at => brought_behind(network.links[at], feeds[at], is_behind))
-    < capacities[line]
-  claim not leads_over(network.links[line], cut)
+    < floors.sum()
+  claim not leads_over(line, cut)
 
   (links, all) = (network.links, range_list(0, network.links.size))
   moved = range_list(0, cut.size).map(at => if is_behind[at] { Side.downstream } else { cut[at] })
   prove is_cut(network, moved)
-  if leads_over(links[line], cut) {
-    without = capacities.with_item_at(line, 0)
-    rules.width_after_change(links, capacities, line, 0, cut)
-
+  if leads_over(line, cut) {
     // The cut loses the line, and gains only links that enter the junctions behind it.
-    prove width(links, capacities, moved)
-      <= width(links, without, cut) + all.sum(at => brought_behind(links[at], feeds[at], is_behind))
+    prove width(links, capacities, moved) + all.sum(at => Int(floors[at]))
+      <= width(links, capacities, cut)
+        + all.sum(at => brought_behind(links[at], feeds[at], is_behind))
   }
 }
 
