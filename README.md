@@ -346,5 +346,6 @@ These are only tested:
 Drawn descriptions, of up to six items and five upgrades, are run from their text to the printed
 report, both rounded and exact. That's compared with the report of a model that tries every
 combination and every cut (src/model_report.tests). So are drawn budgets, with up to six upgrades,
-required or not, for which the model also tries every set of them. On platforms of 20 and 53 items,
-the built program's levels, average and a gain are compared with a different method (test/large.py).
+required or not, for which the model also tries every set of them. On platforms of 20, 53 and 133
+items, the built program's levels, average and a gain are compared with a different method
+(test/large.py).

@@ -44,9 +44,22 @@ def number(text):
     return Fraction(text.replace(",", "").rstrip("%."))
 
 
-def check(well_rates):
+def on_header(well_rates):
+    """Each well has a flowline to a header, and every line is only just wide enough."""
+    tees = [f"tee {n}" for n in range(len(well_rates))] + ["manifold"]
+    for n, rate in enumerate(well_rates):
+        lines.append(f"item F{n}: head {n} -> {tees[n]}: {rate + 1}")
+        lines.append(f"item T{n}: {tees[n]} -> {tees[n + 1]}: {sum(well_rates[: n + 1]) + 1}")
+    return [item(f"W{n}", "reservoir", f"head {n}", rate) for n, rate in enumerate(well_rates)]
+
+
+def straight(well_rates):
+    return [item(f"W{n}", "reservoir", "manifold", rate) for n, rate in enumerate(well_rates)]
+
+
+def check(well_rates, gather=straight):
     lines.clear()
-    wells = [item(f"W{n}", "reservoir", "manifold", rate) for n, rate in enumerate(well_rates)]
+    wells = gather(well_rates)
     trains = [
         combine(min, [item(f"H{n}", "manifold", n, 30000), item(f"L{n}", n, "suction", 28000)])
         for n in range(4)
@@ -78,7 +91,9 @@ def check(well_rates):
 
     combinations, groups = number(counts[0][1]), number(ran.stderr.split()[2])
     assert combinations == 3 ** (len(wells) + 13) and groups < combinations / 100, report
+    return groups
 
 
 check([10000 + 2000 * n for n in range(7)])
-check([1000 + 100 * (n * 17 % 41) for n in range(40)])
+forty = [1000 + 100 * (n * 17 % 41) for n in range(40)]
+assert check(forty, on_header) == check(forty)
