@@ -189,7 +189,8 @@ totals that they can make. Totals too high to make a difference aren't worked ou
 **A wide line costs almost nothing.** That's one that's the only way out of its junction, and even
 at its lowest is wider than all the wells behind it at their best. Its two ends are taken as one
 junction, so wells on such flowlines, or along such a header, make a bank. This is decided afresh
-for each upgrade and each plan. A line that's only as wide as its wells, or tighter, counts in full.
+for each upgrade and each plan. A line that's only as wide as its wells, or tighter, counts in
+full. A well here is any item that leaves `reservoir`.
 
 In these tables, each well, pump and item of a train has three capacities, unless it's shut in.
 
