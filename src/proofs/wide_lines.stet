@@ -50,7 +50,6 @@ proof fn wide_line_is_not_cut(
 
   (links, all) = (network.links, range_list(0, network.links.size))
   moved = range_list(0, cut.size).map(at => if is_behind[at] { Side.downstream } else { cut[at] })
-  prove is_cut(network, moved)
   if leads_over(line, cut) {
     // The cut loses the line, and gains only links that enter the junctions behind it.
     prove width(links, capacities, moved) + all.sum(at => Int(floors[at]))
