@@ -119,6 +119,7 @@ test "platforms with many items side by side get their reports" with scenarios {
     ("scattered-bank", "--exact -", backward),
     ("wide-flowlines", "-", ""),
     ("wide-header", "-", ""),
+    ("twin-flowlines", "-", "barrels: warning: nothing leads from \"Drain\" to the export line\n"),
   )
   with_tool(() => {
     ran = run_command(arguments, input: case_file("{name}.platform"))
@@ -140,6 +141,39 @@ test "wells on wide flowlines take no more groups than without them" with scenar
   with_tool(() => {
     expect run_command("--groups -", input: lines.join(""))
       == run_command("--groups -", input: straight.join(""))
+  })
+}
+
+test "gains that are too small to show keep their signs and their ranks" with scenarios {
+  with_tool(() => {
+    expect run_command("-", input: case_file("tiny-gains.platform"))
+      == CommandResult { stdout: case_file("tiny-gains.report") }
+  })
+}
+
+test "text from a spreadsheet is read, with its marks, odd spaces and exponents" with scenarios {
+  with_tool(() => {
+    expect run_command("--budget 1.5e3 -", input: case_file("pasted.platform"))
+      == CommandResult { stdout: case_file("pasted.report") }
+  })
+}
+
+test "a plan joins upgrades at the new junctions that they share, though each alone is cut off"
+    with scenarios {
+  warnings = [
+    `"Offer #1", nothing leads from the reservoir to "Spool"`,
+    `"Offer #1", nothing leads from the reservoir to "Flowline"`,
+    `"East well", nothing leads from "East" to the export line`,
+    `"West well", nothing leads from "Jumper" to the export line`,
+    `"West well", nothing leads from "West" to the export line`,
+    `"Offer #2", nothing leads from the reservoir to "Flowline"`,
+  ]
+  with_tool(() => {
+    expect run_command("--budget 125 -", input: case_file("shared-template.platform"))
+      == CommandResult {
+        stdout: case_file("shared-template.report"),
+        stderr: warnings.map(text => "barrels: warning: in the upgrade {text}\n").join(""),
+      }
   })
 }
 
@@ -323,10 +357,39 @@ test "a budget just short of the required upgrades is refused with their total" 
   })
 }
 
+test "of several reasons to refuse a budget, the one that NOTES.md puts first is given"
+    with scenarios {
+  rivals = "upgrade Derate\nrequired\ncost 50\nchange Riser: 7000\n"
+    + "upgrade Reline\nrequired\ncost 75\nchange Riser: 8500\n"
+  (unpriced, empty) = ("upgrade Workover\nchange Well: 9000\n", "upgrade Paint\n")
+  spares = "upgrade Spare\ncost 10\nadd Riser B: deck -> export: 1000\n"
+    + "upgrade Bigger spare\ncost 10\nchange Riser B: 2000\n"
+  no_cost = `the upgrade "Workover" has no cost, and --budget needs one`
+  no_lines = `the upgrade "Paint" has no add or change lines`
+  (upgrades, message) = each(
+    (
+      "{rivals}",
+      `the required upgrades "Derate" and "Reline" are alternatives, so no plan can have both`,
+    ),
+    ("{rivals}{unpriced}", no_cost),
+    ("{rivals}{empty}", no_lines),
+    ("{unpriced}{empty}", no_cost),
+    ("{empty}{unpriced}", no_lines),
+    ("{spares}", `line 8: there's no item named "Riser B"`),
+    ("{unpriced}{empty}{spares}", `line 11: there's no item named "Riser B"`),
+  )
+  text = "item Well: reservoir -> deck: 8000\nitem Riser: deck -> export: 9000\n{upgrades}"
+  with_tool(() => {
+    expect run_command("--budget {each(10, 100)} -", input: text)
+      == CommandResult { exit_code: 1, stderr: "barrels: {message}\n" }
+  })
+}
+
 test "a bad budget exits with 2, whatever the description has" with scenarios {
   budget = each("-1", "0.0000001", "9223372036854.775808", "1,000", "lots")
   with_tool(() => {
-    expect run_command("--budget {budget} small") == CommandResult {
+    write_file("wrong", "item Pump: reservoir -> export: 5000 at 90%\n")
+    expect run_command("--budget {budget} {each("small", "wrong")}") == CommandResult {
       exit_code: 2,
       stderr: "barrels: expected a budget from 0 to 9223372036854.775807, with up to 6 decimal "
         + "places, but found \"{budget}\"\n",
