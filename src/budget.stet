@@ -3,11 +3,9 @@
 part proofs/budget
 
 import parallel
-import ./combinations { total_weight, weighted_flow }
 import ./description { Description }
-import ./distribution { Distribution }
 import ./fraction { Fraction }
-import ./plans { are_alternatives, can_be_combined, platform_after, share_an_item }
+import ./plans { are_alternatives, average_after, can_be_combined, is_average_after, share_an_item }
 import ./platform { Amount, Upgrade }
 
 // `chosen` has the positions of the plan's upgrades, in written order.
@@ -40,18 +38,6 @@ pub spec fn Plan.is_allowed(self, upgrades: [Upgrade], budget: Int) -> Bool {
 
 // A plan, and the average throughput after it.
 pub data Prospect { plan: Plan, average: Fraction }
-
-// This is the average of the most that can reach the export line after these upgrades.
-pub spec fn is_average_after(average: Fraction, described: Description, chosen: [Size]) -> Bool {
-  opaque
-
-  platform_after(described, chosen) returns _
-    and if platform_after(described, chosen) returns after {
-      average.numerator.value() == weighted_flow(after)
-        and average.denominator.value() == total_weight(after)
-        and after.can_carry(average)
-    }
-}
 
 pub spec fn Prospect.is_allowed(self, described: Description, budget: Int) -> Bool {
   @plan.is_allowed(described.upgrades, budget)
@@ -338,12 +324,6 @@ pub fn losses(described: Description, prospect: Prospect) -> List<Fraction> {
   parallel.filled_by(chosen.size, at => {
     prospect.average.minus(average_after(described, chosen[..at] + chosen[at + 1..]))
   })
-}
-
-fn average_after(described: Description, chosen: [Size]) -> Fraction {
-  claim is_average_after(result, described, chosen)
-
-  Distribution.of(platform_after(described, chosen)).average_throughput()
 }
 
 // Those that are better than all the others that cost no more, cheapest first.

@@ -1,8 +1,9 @@
 // Reads an engineer's description of a platform. README.md gives the format.
 import decimal
 import unicode
-import ./network { Capacity, Link, export_line, rate_places, reservoir }
-import ./platform { Amount, Item, Platform, State, States, Upgrade, tie_name }
+import ./junctions { Junctions }
+import ./network { Capacity, rate_places }
+import ./platform { Addition, Amount, Item, Platform, State, States, Upgrade, tie_name }
 
 // The most decimal places at which 100% still fits in an Int.
 const percent_places = 16
@@ -11,7 +12,7 @@ const certain = 100 * 10.pow(percent_places)
 pub data Description {
   unit: Text = "bbl/d",
   platform: Platform = Platform.new(),
-  junctions: List<Text> = ["reservoir", "export"],  // the names of today's junctions
+  junctions: Junctions = Junctions.new(),  // today's, without any that upgrades bring in
   upgrades: List<Upgrade> = [],
 }
 
@@ -34,7 +35,7 @@ pub fn parse(text: Str, needs_costs: Bool = false) -> Description fails Mistake 
   }
 
   for upgrade in parser.description.upgrades {
-    if upgrade.touched.is_empty() {
+    if upgrade.additions.is_empty() and upgrade.changes.is_empty() {
       fail Mistake {
         line_number: none,
         message: "the upgrade \"{upgrade.name}\" has no add or change lines",
@@ -52,11 +53,7 @@ pub fn parse(text: Str, needs_costs: Bool = false) -> Description fails Mistake 
   parser.description
 }
 
-type Parser {
-  description: Description = Description {},
-  has_unit: Bool = false,
-  junctions: Map<Text, Size> = Map.of_pairs([("reservoir", reservoir), ("export", export_line)]),
-}
+type Parser { description: Description = Description {}, has_unit: Bool = false }
 
 fn Parser.read_line(edit self, line: Str) {
   // An editor may show this as two lines, and the second would be lost in a comment or a name.
@@ -95,8 +92,10 @@ fn Parser.read_item(edit self, text: Str) {
     }
   }
 
-  (link, item) = @parse_item(text)
-  add_item(edit @description.platform, link, item)
+  (name, addition) = parse_item(text)
+  check_new_name(name, is_taken: @description.platform.find_item(name) is not none)
+  link = @description.junctions.link(addition.from, addition.to)
+  @description.platform.add(link, Item { name, states: addition.states })
 }
 
 fn Parser.read_upgrade(edit self, text: Str) {
@@ -109,10 +108,7 @@ fn Parser.read_upgrade(edit self, text: Str) {
     fail BadLine { message: "there's already an upgrade named \"{name}\"" }
   }
 
-  // The last upgrade's own junctions are no part of this one.
-  todays_count = @description.platform.network.junction_count()
-  @junctions.retain((_, number) => number < todays_count)
-  @description.upgrades.push(Upgrade { name, platform: @description.platform })
+  @description.upgrades.push(Upgrade { name })
 }
 
 // A word such as "#1" is a number.
@@ -121,26 +117,28 @@ fn starts_a_comment(word: Str) -> Bool {
 }
 
 fn Parser.read_add(edit self, text: Str) {
-  upgrade = @current_upgrade()
-  (link, item) = @parse_item(text)
-  @description.upgrades[upgrade].touched.add(item.name)
-  add_item(edit @description.upgrades[upgrade].platform, link, item)
+  edit upgrade = @description.upgrades[@current_upgrade()]
+  (name, addition) = parse_item(text)
+  is_taken = @description.platform.find_item(name) is not none or upgrade.additions.has(name)
+  check_new_name(name, is_taken)
+  upgrade.additions[name] = addition
 }
 
 // Reads "Pump A: 900 at 99%, 0 at 1%".
 fn Parser.read_change(edit self, text: Str) {
-  upgrade = @current_upgrade()
+  edit upgrade = @description.upgrades[@current_upgrade()]
   parts = text.split(':').list()
   [name_text, states] = parts else fail BadLine { message: "expected NAME: CAPACITIES" }
   name = parse_name(name_text, "the item")
-  if @description.upgrades[upgrade].touched.has(name) {
+  if upgrade.additions.has(name) or upgrade.changes.has(name) {
     fail BadLine { message: "this upgrade has already given the capacities of \"{name}\"" }
   }
 
-  edit platform = @description.upgrades[upgrade].platform
-  item = platform.find_item(name) else fail BadLine { message: "there's no item named \"{name}\"" }
-  platform.change_states(item, parse_states(states))
-  @description.upgrades[upgrade].touched.add(name)
+  if @description.platform.find_item(name) is none {
+    fail BadLine { message: "there's no item named \"{name}\"" }
+  }
+
+  upgrade.changes[name] = parse_states(states)
 }
 
 fn Parser.read_cost(edit self, text: Str) {
@@ -166,51 +164,35 @@ fn Parser.current_upgrade(self) -> Size {
     else fail BadLine { message: "add and change come after an upgrade line" }
 }
 
-fn add_item(edit platform: Platform, link: Link, take item: Item) {
-  if item.name == tie_name {
+fn check_new_name(name: Str, is_taken: Bool) {
+  if name == tie_name {
     fail BadLine { message: "an item can't be named \"{tie_name}\", which stands for a tie" }
   }
 
-  if platform.find_item(item.name) is not none {
-    fail BadLine { message: "there's already an item named \"{item.name}\"" }
+  if is_taken {
+    fail BadLine { message: "there's already an item named \"{name}\"" }
   }
-
-  platform.add(link, item)
 }
 
 // Reads "Pump A: separator -> export: 900 at 95%, 0 at 5%".
-fn Parser.parse_item(edit self, text: Str) -> (Link, Item) {
+fn parse_item(text: Str) -> (Text, Addition) {
   parts = text.split(':').list()
   [name, route, states] = parts
     else fail BadLine { message: "expected NAME: FROM -> TO: CAPACITIES" }
-  (@parse_link(route), Item { name: parse_name(name, "the item"), states: parse_states(states) })
+  (from, to) = parse_route(route)
+  (parse_name(name, "the item"), Addition { from, to, states: parse_states(states) })
 }
 
-fn Parser.parse_link(edit self, text: Str) -> Link {
+fn parse_route(text: Str) -> (Text, Text) {
   ends = text.split_text("->").list()
-  [from, to] = ends
+  [from_text, to_text] = ends
     else fail BadLine { message: "expected FROM -> TO, but found \"{text.trim()}\"" }
-  link = Link { from: @parse_junction(from), to: @parse_junction(to) }
-  if link.from == link.to {
+  (from, to) = (parse_name(from_text, "a junction"), parse_name(to_text, "a junction"))
+  if from == to {
     fail BadLine { message: "an item has to join two different junctions" }
   }
 
-  link
-}
-
-// A junction gets its number when it's first mentioned.
-fn Parser.parse_junction(edit self, text: Str) -> Size {
-  name = parse_name(text, "a junction")
-  if @junctions.get(name) is some(number) { return number }
-  if edit @description.upgrades.last() is some(upgrade) {
-    upgrade.new_junctions.push(name)
-  } else {
-    @description.junctions.push(name)
-  }
-
-  next_number = @junctions.size
-  @junctions[name] = next_number
-  next_number
+  (from, to)
 }
 
 fn parse_name(text: Str, owner: Str) -> Text {

@@ -1,5 +1,12 @@
 import unicode
 import ./drafts { Draft }
+import ./network { Link }
+import ./plans { platform_after }
+
+// The platform after each upgrade alone.
+fn platforms_after(found: Description) -> List<Platform> {
+  List.filled_by(found.upgrades.size, at => platform_after(found, [at]))
+}
 
 fn states_of(text: Str) -> List<(Int, Int)> {
   states = parse("item P: reservoir -> export: {text}").platform.items[0].states
@@ -68,7 +75,7 @@ test "each upgrade starts from the platform as it is today" {
     "{one_pump}upgrade Both\nchange P: 7\nadd Q: reservoir -> export: 1\n"
       + "upgrade Spare\nadd Q: reservoir -> export: 2"
   )
-  platforms = [found.platform] + found.upgrades.map(upgrade => upgrade.platform)
+  platforms = [found.platform] + platforms_after(found)
   expect found.upgrades.map(upgrade => upgrade.name) == ["Both", "Spare"]
   expect platforms.map(one => one.items.map(item => item.highest_capacity() / 1_000_000))
     == [[5], [7, 1], [5, 2]]
@@ -86,6 +93,13 @@ test upgrade_complaint {
   "upgrade U\nchange P: a -> b: 1"      => "3: expected NAME: CAPACITIES"
   "upgrade U\nadd P: a -> b: 1"         => `3: there's already an item named "P"`
   "upgrade U\nchange P: 1\nchange P: 2" => `4: this upgrade has already given the capacities of "P"`
+}
+
+test "an upgrade can't add an item twice, or change one that it adds" {
+  adds = "upgrade U\nadd Q: a -> b: 1\n"
+  expect upgrade_complaint("{adds}add Q: c -> d: 2") == `4: there's already an item named "Q"`
+  expect upgrade_complaint("{adds}change Q: 2")
+    == `4: this upgrade has already given the capacities of "Q"`
 }
 
 expect upgrade_complaint("upgrade U\nitem Q: a -> b: 1")
@@ -180,7 +194,7 @@ test "an upgrade's name is refused just when a word starts with # and no digit c
 
 test "the name of an item, a junction or the unit may have any word that starts with #" {
   found = parse("unit # a day\nitem Pump #A: reservoir -> # deck: 1")
-  expect found.unit == "# a day" and found.junctions[2] == "# deck"
+  expect found.unit == "# a day" and found.junctions.names.key_at(2) == "# deck"
   expect found.platform.items[0].name == "Pump #A"
 }
 
@@ -191,7 +205,7 @@ test "names that differ only in case are different, and an upgrade's may have a 
   )
   expect found.platform.network.links == [Link { from: 0, to: 1 }, Link { from: 0, to: 2 }]
   expect found.upgrades.map(upgrade => upgrade.name) == ["Plan: one", "plan: one"]
-  expect found.upgrades.map(one => one.platform.items.map(item => item.highest_capacity()))
+  expect platforms_after(found).map(one => one.items.map(item => item.highest_capacity()))
     == [[5_000_000, 0], [0, 5_000_000]]
 }
 
@@ -284,7 +298,7 @@ test "an upgrade doesn't pay for the junctions of those before it" {
   tie_ins =
     List.filled_by(100, n => "upgrade {n}\nadd W: reservoir -> {n}: 1\nadd L: {n} -> export: 1")
   found = parse(one_pump + tie_ins.join("\n"))
-  expect found.upgrades[99].platform.network.junction_count() == 3
+  expect platform_after(found, [99]).network.junction_count() == 3
 }
 
 test "an upgrade's platform is what it would be if it were the only upgrade" (draft: Draft) {
@@ -292,6 +306,8 @@ test "an upgrade's platform is what it would be if it were the only upgrade" (dr
   together = parse(draft.text())
   for at, plan in draft.plans() {
     expect together.platform == parse(today).platform
-    expect [together.upgrades[at]] == parse(today + plan.lines).upgrades
+    alone = parse(today + plan.lines)
+    expect [together.upgrades[at]] == alone.upgrades
+    expect platform_after(together, [at]) == platform_after(alone, [0])
   }
 }

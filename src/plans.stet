@@ -1,19 +1,23 @@
-// Makes several upgrades together. A plan's upgrades are given by their positions in the
-// description, in written order.
+// Works out the platform after one upgrade, or after several that are made together. Upgrades are
+// given by their positions in the description, in written order.
+import ./combinations { total_weight, weighted_flow }
 import ./description { Description }
-import ./network { Link }
-import ./platform { Item, Platform, Upgrade }
+import ./distribution { Distribution }
+import ./fraction { Fraction }
+import ./junctions { is_named }
+import ./platform { Addition, Item, Platform, Upgrade }
 
-// Whether they change the same item, or add items of the same name. An upgrade can only change
-// today's items, and can't add one of their names, so a name in common is one or the other.
+// Whether they change the same item, or add items of the same name.
 pub fn are_alternatives(one: Upgrade, other: Upgrade) -> Bool {
   claim result == share_an_item(one, other)
 
-  one.touched.has_any(other.touched)
+  other.changes.any((name, _) => one.changes.has(name))
+    or other.additions.any((name, _) => one.additions.has(name))
 }
 
 pub spec fn share_an_item(one: Upgrade, other: Upgrade) -> Bool {
-  any name in other.touched { one.touched.has(name) }
+  (any name, _ in other.changes { one.changes.has(name) })
+    or any name, _ in other.additions { one.additions.has(name) }
 }
 
 // These are upgrades in written order, and no two of them are alternatives.
@@ -32,26 +36,24 @@ pub spec fn has_changes(after: Platform, described: Description, chosen: [Size])
   today = described.platform
   after.items.size >= today.items.size and every at, item in today.items {
     changers =
-      chosen.filter(position => described.upgrades.get(position)?.touched.has(item.name) == true)
+      chosen.filter(position => described.upgrades.get(position)?.changes.has(item.name) == true)
     after.network.links[at] == today.network.links[at]
       and if changers.last() is some(position) {
-        described.upgrades.get(position)?.platform.items.get(at)?.states == after.items[at].states
+        described.upgrades.get(position)?.changes.get(item.name) == after.items[at].states
       } else {
         after.items[at] == item
       }
   }
 }
 
-// What an add line says.
-pub spec data Addition { item: Item, from: Text?, to: Text? }
-
-pub spec fn additions(described: Description, position: Size) -> [Addition] {
-  upgrade = described.upgrades.get(position) else return []
-  (alone, names) = (upgrade.platform, described.junctions + upgrade.new_junctions)
-  range_list(described.platform.items.size, alone.items.size).map(at => Addition {
-    item: alone.items[at],
-    from: names.get(alone.network.links[at].from),
-    to: names.get(alone.network.links[at].to),
+// The add lines of these upgrades, in written order.
+pub spec fn additions_of(described: Description, chosen: [Size]) -> [MapEntry<Text, Addition>] {
+  chosen.flat_map(position => {
+    if described.upgrades.get(position) is some(upgrade) {
+      upgrade.additions.entry_list()
+    } else {
+      []
+    }
   })
 }
 
@@ -59,24 +61,17 @@ pub spec fn additions(described: Description, position: Size) -> [Addition] {
 pub spec fn has_additions(
   after: Platform,
   described: Description,
-  added: [Addition],
+  added: [MapEntry<Text, Addition>],
   junctions: [Text],
 ) -> Bool {
   first = described.platform.items.size
-  described.junctions.is_prefix_of(junctions)
+  described.junctions.names.keys().is_prefix_of(junctions)
     and after.items.size == first + added.size
-    and every at, addition in added {
-      after.items[first + at] == addition.item
-        and is_named(after.network.links[first + at].from, addition.from, junctions)
-        and is_named(after.network.links[first + at].to, addition.to, junctions)
+    and every at, entry in added {
+      after.items[first + at] == Item { name: entry.key, states: entry.value.states }
+        and is_named(after.network.links[first + at].from, entry.value.from, junctions)
+        and is_named(after.network.links[first + at].to, entry.value.to, junctions)
     }
-}
-
-// This is the first junction of that name, so one name never stands for two.
-pub spec fn is_named(junction: Size, name: Text?, junctions: [Text]) -> Bool {
-  junction < junctions.size
-    and name == junctions[junction]
-    and every earlier in 0..junction { name != junctions[earlier] }
 }
 
 // The platform after all of these upgrades. If some are alternatives, it has all that they add, and
@@ -84,12 +79,7 @@ pub spec fn is_named(junction: Size, name: Text?, junctions: [Text]) -> Bool {
 pub fn platform_after(described: Description, chosen: [Size]) -> Platform {
   claim has_changes(result, described, chosen)
   claim any junctions: List<Text> {
-    has_additions(
-      result,
-      described,
-      chosen.flat_map(position => additions(described, position)),
-      junctions,
-    )
+    has_additions(result, described, additions_of(described, chosen), junctions)
   }
 
   today = described.platform
@@ -99,61 +89,57 @@ pub fn platform_after(described: Description, chosen: [Size]) -> Platform {
     invariant has_additions(
       platform,
       described,
-      chosen[..done].flat_map(earlier => additions(described, earlier)),
-      junctions,
+      additions_of(described, chosen[..done]),
+      junctions.names.keys(),
     )
 
     spec before = platform
-    spec added = chosen[..done].flat_map(earlier => additions(described, earlier))
     upgrade = described.upgrades[position]
-    alone = upgrade.platform
     for at, item in today.items {
       invariant platform.network == before.network and platform.items.size == before.items.size
       invariant every other, now in platform.items {
-        if other < at and upgrade.touched.has(today.items[other].name) {
-          alone.items.get(other)?.states == now.states
+        if other < at and upgrade.changes.get(today.items[other].name) is some(states) {
+          now.states == states
         } else {
           now == before.items[other]
         }
       }
 
-      if upgrade.touched.has(item.name) { platform.change_states(at, alone.items[at].states) }
+      if upgrade.changes.get(item.name) is some(states) { platform.change_states(at, states) }
     }
 
-    // Each upgrade has its own numbers for its new junctions, so they're matched by name.
-    for at in today.items.size..alone.items.size {
+    spec lines = upgrade.additions.entry_list()
+    for name, addition in upgrade.additions {
       invariant has_changes(platform, described, chosen[..done + 1])
       invariant has_additions(
         platform,
         described,
-        added + additions(described, position)[..at - today.items.size],
-        junctions,
+        additions_of(described, chosen[..done]) + lines[..lines.size - _rest.size()],
+        junctions.names.keys(),
       )
 
-      link = alone.network.links[at]
-      from = number_of(name_of(link.from, described.junctions, upgrade), edit junctions)
-      to = number_of(name_of(link.to, described.junctions, upgrade), edit junctions)
-      platform.add(Link { from, to }, alone.items[at])
+      link = junctions.link(addition.from, addition.to)
+      platform.add(link, Item { name, states: addition.states })
     }
   }
 
   platform
 }
 
-// An upgrade's new junctions are numbered after today's.
-fn name_of(junction: Size, todays: [Text], upgrade: Upgrade) -> Str {
-  if junction < todays.size {
-    todays[junction]
-  } else {
-    upgrade.new_junctions[junction - todays.size]
-  }
+// This is the average of the most that can reach the export line after these upgrades.
+pub spec fn is_average_after(average: Fraction, described: Description, chosen: [Size]) -> Bool {
+  opaque
+
+  platform_after(described, chosen) returns _
+    and if platform_after(described, chosen) returns after {
+      average.numerator.value() == weighted_flow(after)
+        and average.denominator.value() == total_weight(after)
+        and after.can_carry(average)
+    }
 }
 
-// A junction gets its number when it's first mentioned.
-fn number_of(name: Str, edit junctions: List<Text>) -> Size {
-  claim (old junctions).is_prefix_of(junctions) and is_named(result, name, junctions)
+pub fn average_after(described: Description, chosen: [Size]) -> Fraction {
+  claim is_average_after(result, described, chosen)
 
-  if junctions.find_where(known => known == name) is some(number) { return number }
-  junctions.push(name)
-  junctions.size - 1
+  Distribution.of(platform_after(described, chosen)).average_throughput()
 }

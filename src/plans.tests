@@ -1,3 +1,4 @@
+import ./network { Link }
 import ./offers { Tender }
 
 const one_well = "item Well: reservoir -> deck: 5\nitem Line: deck -> export: 9\n"
@@ -42,6 +43,6 @@ test "a plan's platform is that of one upgrade with all of its lines" (tender: T
     if tender.has_alternatives(chosen) { continue }
     as_one = description.parse(tender.text_as_one(chosen))
     expect platform_after(described, chosen)
-      == (as_one.upgrades.first()?.platform else as_one.platform)
+      == if chosen.is_empty() { as_one.platform } else { platform_after(as_one, [0]) }
   }
 }

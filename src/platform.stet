@@ -73,12 +73,15 @@ pub fn Platform.change_states(edit self, item: Size, take states: States) {
 // An amount of money, in millionths as a capacity is.
 pub type Amount = Int where it >= 0
 
-// A proposal, and the platform as it would be after that proposal alone.
+// What a line says of a new item, apart from its name. Its junctions are still names, since their
+// numbers depend on which other upgrades are made.
+pub data Addition { from: Text, to: Text, states: States }
+
+// A proposal, as it was written. plans.stet works out the platform after it.
 pub data Upgrade {
   name: Text,
-  platform: Platform,
-  new_junctions: List<Text> = [],  // the names of those that today's platform doesn't have
-  touched: Set<Text> = Set(),      // the names of the items that it adds or changes
+  additions: Map<Text, Addition> = Map(),  // its new items, by name and in written order
+  changes: Map<Text, States> = Map(),      // its capacities for some of today's items, by name
   cost: Amount? = none,
   is_required: Bool = false,
 }

@@ -22,7 +22,7 @@ pub fn report(description: Description, precision: Precision, budget: Amount? = 
   ]
 
   if not description.upgrades.is_empty() {
-    ranked = upgrades.rank(description.upgrades, today)
+    ranked = upgrades.rank(description, today)
     sections.push(upgrade_table(ranked, description.unit, precision))
   }
 

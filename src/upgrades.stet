@@ -1,9 +1,11 @@
 // Ranks upgrades by the production that they recover.
 import parallel
 import ./combinations { total_weight, weighted_flow }
+import ./description { Description }
 import ./distribution { Distribution }
 import ./fraction { Fraction }
-import ./platform { Platform, Upgrade }
+import ./plans { average_after, is_average_after }
+import ./platform { Platform }
 import ./ranking { comes_before, largest_first, ranks_of }
 
 // `position` is the upgrade's place in the description, and `average` is the average throughput
@@ -12,26 +14,23 @@ import ./ranking { comes_before, largest_first, ranks_of }
 pub data Assessment { rank: Int, position: Size, name: Text, average: Fraction, gain: Fraction }
 
 // The gain is the change in the average of the most that can reach the export line.
-pub spec fn Assessment.is_right(self, today: Platform, upgrades: [Upgrade]) -> Bool {
-  upgrade = upgrades.get(@position) else return false
-  after = upgrade.platform
+pub spec fn Assessment.is_right(self, described: Description, today: Platform) -> Bool {
+  upgrade = described.upgrades.get(@position) else return false
+  (flow, weight) = (@average.numerator.value(), @average.denominator.value())
   @name == upgrade.name
-    and @average.numerator.value() == weighted_flow(after)
-    and @average.denominator.value() == total_weight(after)
-    and @gain.numerator.value()
-      == weighted_flow(after) * total_weight(today) - weighted_flow(today) * total_weight(after)
-    and @gain.denominator.value() == total_weight(after) * total_weight(today)
+    and is_average_after(@average, described, [@position])
+    and @gain.numerator.value() == flow * total_weight(today) - weighted_flow(today) * weight
+    and @gain.denominator.value() == weight * total_weight(today)
 }
 
 // Returns the best first.
-pub fn rank(upgrades: [Upgrade], today: Distribution) -> List<Assessment> {
+pub fn rank(described: Description, today: Distribution) -> List<Assessment> {
   // An upgrade gets credit only for extra flow that reaches the export line.
-  claim every one in result { one.is_right(today.platform, upgrades) }
-  claim every one in result { upgrades[one.position].platform.can_carry(one.average) }
+  claim every one in result { one.is_right(described, today.platform) }
 
   // Each upgrade is there once.
-  claim result.size == upgrades.size
-  claim every position in 0..upgrades.size {
+  claim result.size == described.upgrades.size
+  claim every position in 0..described.upgrades.size {
     any one in result { one.position == position }
   }
 
@@ -46,10 +45,7 @@ pub fn rank(upgrades: [Upgrade], today: Distribution) -> List<Assessment> {
 
   // The whole platform is worked out again, so capacity that's stuck behind another item earns
   // nothing.
-  averages = parallel.filled_by(
-    upgrades.size,
-    at => Distribution.of(upgrades[at].platform).average_throughput(),
-  )
+  averages = parallel.filled_by(described.upgrades.size, at => average_after(described, [at]))
   average_today = today.average_throughput()
   gains = averages.map(average => average.minus(average_today))
   order = largest_first(gains)
@@ -62,13 +58,12 @@ pub fn rank(upgrades: [Upgrade], today: Distribution) -> List<Assessment> {
       one.rank == ranks[i] and one.position == order[i] and one.gain == gains[order[i]]
     }
 
-    invariant every one in ranked { one.is_right(today.platform, upgrades) }
-    invariant every one in ranked { upgrades[one.position].platform.can_carry(one.average) }
+    invariant every one in ranked { one.is_right(described, today.platform) }
 
     ranked.push(Assessment {
       rank: ranks[at],
       position,
-      name: upgrades[position].name,
+      name: described.upgrades[position].name,
       average: averages[position],
       gain: gains[position],
     })

@@ -1,12 +1,13 @@
 import ./bottlenecks
-import ./description
+import ./junctions { Junctions }
 import ./model { Capacity, Junction, Machine, Modes }
+import ./platform { Addition, Upgrade }
 import ./samples { Sample, platform_of }
 
 // Each upgrade's name and its gain in whole units, in the order of their ranks.
 fn gains(text: Str) -> List<Text> {
   found = description.parse(text)
-  ranked = rank(found.upgrades, Distribution.of(found.platform))
+  ranked = rank(found, Distribution.of(found.platform))
   ranked.map(one => "{one.name} {one.gain.times(Fraction.of(1, 1_000_000)).to_fixed(2)}")
 }
 
@@ -49,25 +50,46 @@ fn model_average(machines: [Machine]) -> Fraction {
   Fraction.of(all.sum(one => one.odds * model.max_flow(one.pipes)), all.sum(one => one.odds))
 }
 
+// The names of a drawn platform's junctions, by their numbers.
+const junction_names: List<Text> = ["reservoir", "export", "2", "3", "4"]
+
+// The upgrade that turns one platform into another, which has the same links and perhaps more.
+fn upgrade_between(before: Platform, after: Platform) -> Upgrade {
+  var upgrade = Upgrade { name: "U" }
+  for at, item in after.items {
+    link = after.network.links[at]
+    if at >= before.items.size {
+      (from, to) = (junction_names[link.from], junction_names[link.to])
+      upgrade.additions[item.name] = Addition { from, to, states: item.states }
+    } else if item != before.items[at] {
+      upgrade.changes[item.name] = item.states
+    }
+  }
+
+  upgrade
+}
+
+// The gain of turning the first machines into each of the others, in the order that they're given.
+fn gains_from(before: [Machine], afters: [List<Machine>]) -> List<Fraction> {
+  var junctions = Junctions.new()
+  for name in junction_names { _ = junctions.link("reservoir", name) }
+  today = platform_of(before)
+  upgrades = afters.map(after => upgrade_between(today, platform_of(after)))
+  ranked = rank(Description { platform: today, junctions, upgrades }, Distribution.of(today))
+  ranked.sorted_by(one => one.position).map(one => one.gain)
+}
+
 test "a new item's gain is the model's, and is between 0 and its own capacity" (
   sample: Sample,
   added: Machine,
 ) {
   before = sample.machines()
   after = before + [added]
-  upgrade = Upgrade { name: "U", platform: platform_of(after) }
-  gain = rank([upgrade], Distribution.of(platform_of(before)))[0].gain
+  gain = gains_from(before, [after])[0]
   expect gain.compare(model_average(after).minus(model_average(before))) == 0
 
   alone = model_average([Machine { ..added, from: 0, to: 1 }])
   expect gain.sign() >= 0 and gain.compare(alone) <= 0
-}
-
-// The gain of turning the first machines into each of the others, in the order that they're given.
-fn gains_from(before: [Machine], afters: [List<Machine>]) -> List<Fraction> {
-  upgrades = afters.map(after => Upgrade { name: "U", platform: platform_of(after) })
-  ranked = rank(upgrades, Distribution.of(platform_of(before)))
-  ranked.sorted_by(one => one.position).map(one => one.gain)
 }
 
 test "a new item that can't bring anything to the export line earns nothing" (

@@ -3,19 +3,22 @@
 import ./description { Description }
 import ./network { Network, export_line, reservoir }
 import ./plans { platform_after }
-import ./platform { Item, Platform, Upgrade }
+import ./platform { Platform, Upgrade }
 
 pub fn warnings(description: Description) -> List<Text> {
   today = description.platform
-  spellings = by_small_letters(labels_of(description.junctions, today.items))
+  spellings = by_small_letters(
+    labels_of(description.junctions.names.keys(), today.items.map(item => item.name))
+  )
   var found = spellings.filter_map((key, names) => clash(key.kind, names))
   found += route_warnings(today, from_item: 0)
-  for upgrade in description.upgrades {
-    clashes = by_small_letters(new_labels(upgrade, today)).filter_map((key, added) => {
+  for at, upgrade in description.upgrades {
+    clashes = by_small_letters(new_labels(upgrade, description)).filter_map((key, added) => {
       clash(key.kind, if spellings.get(key) is some(known) { known + added } else { added })
     })
 
-    for warning in clashes + route_warnings(upgrade.platform, from_item: today.items.size) {
+    for warning in clashes
+        + route_warnings(platform_after(description, [at]), from_item: today.items.size) {
       found.push(in_upgrade(upgrade, warning))
     }
   }
@@ -29,13 +32,12 @@ pub fn in_every_plan(description: Description) -> List<Text> {
   everything =
     platform_after(description, List.filled_by(description.upgrades.size, at => Size(at)))
   reasons = misroutes(everything.network)
-  todays_count = description.platform.items.size
-  var found = List<Text>(), at = todays_count
+  var found = List<Text>(), at = description.platform.items.size
   for upgrade in description.upgrades {
-    for item in upgrade.platform.items[todays_count..] {
+    for name, _ in upgrade.additions {
       if reasons[at] is some(:unfed | :undrained) {
         end = if reasons[at] is some(:unfed) { "the reservoir" } else { "the export line" }
-        found.push(in_upgrade(upgrade, "\"{item.name}\" is cut off from {end} in every plan"))
+        found.push(in_upgrade(upgrade, "\"{name}\" is cut off from {end} in every plan"))
       }
 
       at += 1
@@ -54,7 +56,7 @@ fn in_upgrade(upgrade: Upgrade, warning: Str) -> Text {
 pub fn between_upgrades(description: Description) -> List<Text> {
   var spellings = Map<Label, List<Text>>(), upgrade_counts = Map<Label, Int>()
   for upgrade in description.upgrades {
-    for key, added in by_small_letters(new_labels(upgrade, description.platform)) {
+    for key, added in by_small_letters(new_labels(upgrade, description)) {
       upgrade_counts.increment(key)
       for name in added { spellings.get_or_insert(key, []).push_unique(name) }
     }
@@ -69,13 +71,14 @@ pub fn between_upgrades(description: Description) -> List<Text> {
 type Kind = junctions | items
 data Label { kind: Kind, name: Text }
 
-fn labels_of(junctions: [Text], items: [Item]) -> List<Label> {
+fn labels_of(junctions: [Text], items: [Text]) -> List<Label> {
   junctions.map(name => Label { kind: :junctions, name })
-    + items.map(item => Label { kind: :items, name: item.name })
+    + items.map(name => Label { kind: :items, name })
 }
 
-fn new_labels(upgrade: Upgrade, today: Platform) -> List<Label> {
-  labels_of(upgrade.new_junctions, upgrade.platform.items[today.items.size..])
+fn new_labels(upgrade: Upgrade, description: Description) -> List<Label> {
+  named = Set.of(upgrade.additions.values().flat_map(addition => [addition.from, addition.to]))
+  labels_of(named.difference(description.junctions.names).keys(), upgrade.additions.keys())
 }
 
 fn by_small_letters(labels: [Label]) -> Map<Label, List<Text>> {
