@@ -36,12 +36,72 @@ pub spec fn Plan.is_allowed(self, upgrades: [Upgrade], budget: Int) -> Bool {
     and @cost <= budget
 }
 
+pub spec fn are_costs_of(upgrades: [Upgrade], costs: [Amount]) -> Bool {
+  costs.size == upgrades.size and every at, upgrade in upgrades { upgrade.cost == costs[at] }
+}
+
+// A budget that has been accepted for a description. Code that has one may rely on each upgrade
+// having a cost, and on at least one plan being allowed.
+pub type Budget {
+  pub readonly described: read Description,
+  pub readonly amount: Amount,
+  pub readonly costs: List<Amount>,  // one for each upgrade
+  required: Plan,                    // the plan that has the required upgrades and no others
+}
+  claim are_costs_of(@described.upgrades, @costs)
+  claim @required.is_allowed(@described.upgrades, @amount)
+  claim @required.cost == required_cost(@described.upgrades)
+  claim every position in @required.chosen { @described.upgrades[position].is_required }
+
+pub spec fn Budget.allows(self, plan: Plan) -> Bool {
+  plan.is_allowed(@described.upgrades, @amount)
+}
+
+// Why no plan can have all of the required upgrades. Their total may be more than an Amount holds.
+pub type NoPlan = alternatives(earlier: Size, later: Size) | too_dear(total: i128)
+
+pub fn Budget.new(described: Description, costs: [Amount], amount: Amount) -> Budget fails NoPlan {
+  proved require are_costs_of(described.upgrades, costs)
+  claim if succeeds {
+    identical(result.described, described) and result.amount == amount
+  }
+
+  // A budget is only refused if it allows no plan at all.
+  claim every plan: Plan {
+    if plan.is_allowed(described.upgrades, amount) { succeeds }
+  }
+
+  upgrades = described.upgrades
+  var chosen = List<Size>(), total: i128 = 0
+  for at, upgrade in upgrades {
+    invariant has_required(upgrades[..at], chosen) and can_be_combined(upgrades, chosen)
+    invariant every position in chosen { position < at and upgrades[position].is_required }
+    invariant total == cost_of(upgrades, chosen) and total == required_cost(upgrades[..at])
+
+    if not upgrade.is_required { continue }
+    if chosen.first_where(earlier => are_alternatives(upgrades[earlier], upgrade)) is some(other) {
+      fail NoPlan.alternatives(other, at)
+    }
+
+    chosen.push(at)
+    total += costs[at]
+  }
+
+  prove every plan: Plan {
+    if plan.is_allowed(upgrades, amount) { total <= plan.cost }
+  } by {
+    part_costs_no_more(upgrades, chosen, plan.chosen)
+  }
+
+  if total > amount { fail NoPlan.too_dear(total) }
+  Budget { described, amount, costs, required: Plan { chosen, cost: Int(total) } }
+}
+
 // A plan, and the average throughput after it.
 pub data Prospect { plan: Plan, average: Fraction }
 
-pub spec fn Prospect.is_allowed(self, described: Description, budget: Int) -> Bool {
-  @plan.is_allowed(described.upgrades, budget)
-    and is_average_after(@average, described, @plan.chosen)
+pub spec fn Prospect.is_allowed(self, budget: Budget) -> Bool {
+  budget.allows(@plan) and is_average_after(@average, budget.described, @plan.chosen)
 }
 
 // The higher average wins. Ties go to the lower cost, then to fewer upgrades, and then to the plan
@@ -63,79 +123,31 @@ pub spec fn has_earliest(mine: [Size], theirs: [Size]) -> Bool {
   }
 }
 
-// Why no plan can have all of the required upgrades. Their total may be more than an Amount holds.
-pub type NoPlan = alternatives(earlier: Size, later: Size) | too_dear(total: i128)
-
-// The plan that has the required upgrades and no others.
-pub fn required_plan(upgrades: [Upgrade], budget: Amount) -> Plan fails NoPlan {
-  claim if succeeds {
-    result.is_allowed(upgrades, budget)
-      and result.cost == required_cost(upgrades)
-      and every position in result.chosen { upgrades[position].is_required }
-  }
-
-  // A budget is only refused if it allows no plan at all.
-  claim every plan: Plan {
-    if plan.is_allowed(upgrades, budget) { succeeds }
-  }
-
-  var chosen = List<Size>(), total: i128 = 0
-  for at, upgrade in upgrades {
-    invariant has_required(upgrades[..at], chosen) and can_be_combined(upgrades, chosen)
-    invariant every position in chosen { position < at and upgrades[position].is_required }
-    invariant total == cost_of(upgrades, chosen) and total == required_cost(upgrades[..at])
-
-    if not upgrade.is_required { continue }
-    if chosen.first_where(earlier => are_alternatives(upgrades[earlier], upgrade)) is some(other) {
-      fail NoPlan.alternatives(other, at)
-    }
-
-    chosen.push(at)
-    total += upgrade.known_cost()
-  }
-
-  prove every plan: Plan {
-    if plan.is_allowed(upgrades, budget) { total <= plan.cost }
-  } by {
-    part_costs_no_more(upgrades, chosen, plan.chosen)
-  }
-
-  if total > budget { fail NoPlan.too_dear(total) }
-  Plan { chosen, cost: Int(total) }
-}
-
 // Each plan that's the best for some budget up to this one, cheapest first. There may be too many
 // plans to keep, so they're worked out a batch at a time, and only the best so far are kept.
-pub fn best_plans(
-  described: Description,
-  budget: Amount,
-  batch_size: Size = 4096,
-) -> List<Prospect> {
+pub fn best_plans(budget: Budget, batch_size: Size = 4096) -> List<Prospect> {
   require batch_size > 0
-  require every upgrade in described.upgrades { upgrade.cost is not none }
 
   // Each has the required upgrades, is within the budget, has no two alternatives, and has its true
   // cost and average.
-  claim every best in result { best.is_allowed(described, budget) }
+  claim every best in result { best.is_allowed(budget) }
 
   // Each is the best for every budget from its own cost up to the next one's, or up to this budget.
   claim result.size > 0 and is_cheapest_first(result)
-  claim result[0].plan.cost == required_cost(described.upgrades)
+  claim result[0].plan.cost == required_cost(budget.described.upgrades)
   claim every rival: Prospect {
     every at, best in result {
-      if rival.is_allowed(described, budget)
+      if rival.is_allowed(budget)
           and (at == result.size - 1 or rival.plan.cost < result[at + 1].plan.cost) {
         not rival.beats(best)
       }
     }
   }
 
-  start = required_plan(described.upgrades, budget) catch _ {
-    panic("a budget that allows no plan is refused")
-  }
-
+  described = budget.described
+  start = budget.required
   prove every plan: Plan {
-    if plan.is_allowed(described.upgrades, budget) {
+    if budget.allows(plan) {
       start.leads_to(plan, described.upgrades) and start.cost <= plan.cost
     }
   } by {
@@ -146,39 +158,41 @@ pub fn best_plans(
   spec at_first = waiting
   while not waiting.is_empty() {
     // Only allowed plans are ever worked out, and each allowed plan is matched or still to come.
-    invariant every plan in waiting { plan.is_allowed(described.upgrades, budget) }
-    invariant every kept in best { kept.is_allowed(described, budget) }
+    invariant every plan in waiting { budget.allows(plan) }
+    invariant every kept in best { kept.is_allowed(budget) }
     invariant is_cheapest_first(best)
-    invariant (any kept in best { kept.plan.cost == required_cost(described.upgrades) })
-      or waiting == at_first
+    invariant (any kept in best { kept.plan.cost == start.cost }) or waiting == at_first
     invariant every rival: Prospect {
-      if rival.is_allowed(described, budget) {
+      if rival.is_allowed(budget) {
         is_matched(rival, best) or is_ahead(rival.plan, waiting, described.upgrades)
       }
     }
 
     // The best so far are sorted again with each batch, so a batch is at least as large.
-    batch = next_batch(described.upgrades, budget, edit waiting, max(batch_size, best.size))
-    prospects =
-      parallel.map(batch, plan => Prospect { plan, average: average_after(described, plan.chosen) })
+    batch = next_batch(budget, edit waiting, max(batch_size, best.size))
+    prospects = prospects_of(described, batch)
     spec all = best + prospects
-    prove every one in all { one.is_allowed(described, budget) }
+    prove every one in all { one.is_allowed(budget) }
     prove every rival: Prospect {
-      if rival.is_allowed(described, budget) and batch.has(rival.plan) { is_matched(rival, all) }
+      if rival.is_allowed(budget) and batch.has(rival.plan) { is_matched(rival, all) }
     } by {
       prove every one in prospects {
         if one.plan == rival.plan { not rival.beats(one) }
       } by {
-        same_plan_ties(described, budget, rival, one)
+        same_plan_ties(budget, rival, one)
       }
     }
 
     // So no plan is lost on its way from the waiting ones to the batch.
     prove every rival: Prospect {
-      if rival.is_allowed(described, budget) {
+      if rival.is_allowed(budget) {
         is_matched(rival, all) or is_ahead(rival.plan, waiting, described.upgrades)
       }
     }
+
+    // The first batch has the required plan, and no allowed plan is cheaper.
+    prove any one in all { one.plan.cost == start.cost }
+    prove every one in all { one.plan.cost >= start.cost }
 
     best = worth_buying(best + prospects)
     proof matches_carry_over(all, best)
@@ -186,7 +200,7 @@ pub fn best_plans(
 
   prove every rival: Prospect {
     every at in 0..best.size {
-      if rival.is_allowed(described, budget)
+      if rival.is_allowed(budget)
           and (at == best.size - 1 or rival.plan.cost < best[at + 1].plan.cost) {
         not rival.beats(best[at])
       }
@@ -196,6 +210,14 @@ pub fn best_plans(
   }
 
   best
+}
+
+fn prospects_of(described: Description, batch: [Plan]) -> List<Prospect> {
+  claim result.size == batch.size and every at, one in result {
+    one.plan == batch[at] and is_average_after(one.average, described, one.plan.chosen)
+  }
+
+  parallel.map(batch, plan => Prospect { plan, average: average_after(described, plan.chosen) })
 }
 
 // Each costs more than those before it, and is better than them.
@@ -209,19 +231,14 @@ pub spec fn is_cheapest_first(prospects: [Prospect]) -> Bool {
 }
 
 // Takes some of the waiting plans, and puts their extensions in their place.
-fn next_batch(
-  upgrades: [Upgrade],
-  budget: Amount,
-  edit waiting: List<Plan>,
-  most: Size,
-) -> List<Plan> {
-  proved require every plan in waiting { plan.is_allowed(upgrades, budget) }
-  claim every plan in waiting { plan.is_allowed(upgrades, budget) }
-  claim every plan in result { plan.is_allowed(upgrades, budget) }
+fn next_batch(budget: Budget, edit waiting: List<Plan>, most: Size) -> List<Plan> {
+  proved require every plan in waiting { budget.allows(plan) }
+  claim every plan in waiting { budget.allows(plan) }
+  claim every plan in result { budget.allows(plan) }
   claim if most > 0 and (old waiting).last() is some(first) { result.has(first) }
   claim every plan: Plan {
-    if plan.is_allowed(upgrades, budget) and is_ahead(plan, old waiting, upgrades) {
-      result.has(plan) or is_ahead(plan, waiting, upgrades)
+    if budget.allows(plan) and is_ahead(plan, old waiting, budget.described.upgrades) {
+      result.has(plan) or is_ahead(plan, waiting, budget.described.upgrades)
     }
   }
 
@@ -233,7 +250,7 @@ fn next_batch(
       (old waiting).last() == batch[0]
     }
 
-    waiting.append(plan.extensions(upgrades, budget))
+    waiting.append(plan.extensions(budget))
     batch.push(plan)
   }
 
@@ -242,34 +259,35 @@ fn next_batch(
 
 // The allowed plans that have these upgrades and one more, which is written after all of those that
 // aren't required. So each plan is found just once.
-fn Plan.extensions(self, upgrades: [Upgrade], budget: Amount) -> List<Plan> {
-  proved require @is_allowed(upgrades, budget)
-  claim every plan in result { plan.is_allowed(upgrades, budget) }
+fn Plan.extensions(self, budget: Budget) -> List<Plan> {
+  proved require budget.allows(self)
+  claim every plan in result { budget.allows(plan) }
   claim every plan: Plan {
-    if plan.is_allowed(upgrades, budget) and @leads_to(plan, upgrades) {
-      plan == self or is_ahead(plan, result, upgrades)
+    if budget.allows(plan) and @leads_to(plan, budget.described.upgrades) {
+      plan == self or is_ahead(plan, result, budget.described.upgrades)
     }
   }
 
+  upgrades = budget.described.upgrades
   var found = List<Plan>()
   last_choice = @chosen.last_where(position => not upgrades[position].is_required)
   first = if last_choice is some(last) { last + 1 } else { 0 }
   for next in first..upgrades.size {
-    invariant every plan in found { plan.is_allowed(upgrades, budget) }
+    invariant every plan in found { budget.allows(plan) }
     invariant every plan: Plan {
-      if plan.is_allowed(upgrades, budget) and @leads_to(plan, upgrades) {
+      if budget.allows(plan) and @leads_to(plan, upgrades) {
         @has_all_before(next, plan) or is_ahead(plan, found, upgrades)
       }
     }
 
     if upgrades[next].is_required { continue }
-    cost = upgrades[next].known_cost()
+    cost = budget.costs[next]
     prove not @chosen.has(next)
 
     // If an allowed plan goes on with this upgrade, then it isn't skipped.
     prove every plan: Plan {
-      if plan.is_allowed(upgrades, budget) and @leads_to(plan, upgrades) and plan.chosen.has(next) {
-        @cost + cost <= budget
+      if budget.allows(plan) and @leads_to(plan, upgrades) and plan.chosen.has(next) {
+        @cost + cost <= budget.amount
           and every other in @chosen { not share_an_item(upgrades[other], upgrades[next]) }
       }
     } by {
@@ -277,7 +295,7 @@ fn Plan.extensions(self, upgrades: [Upgrade], budget: Amount) -> List<Plan> {
       no_two_share_an_item(upgrades, plan.chosen)
     }
 
-    if cost > budget - @cost { continue }
+    if cost > budget.amount - @cost { continue }
     if @chosen.any(other => are_alternatives(upgrades[other], upgrades[next])) { continue }
     chosen = with_position(@chosen, next)
     proof cost_of_one_more(upgrades, @chosen, next, chosen)
@@ -285,9 +303,7 @@ fn Plan.extensions(self, upgrades: [Upgrade], budget: Amount) -> List<Plan> {
   }
 
   prove every plan: Plan {
-    if plan.is_allowed(upgrades, budget)
-        and @leads_to(plan, upgrades)
-        and @has_all_before(upgrades.size, plan) {
+    if budget.allows(plan) and @leads_to(plan, upgrades) and @has_all_before(upgrades.size, plan) {
       plan == self
     }
   } by {

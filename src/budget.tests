@@ -9,10 +9,14 @@ fn with_one_well(upgrades: [Str]) -> Description {
   )
 }
 
+fn budget_for(described: Description, amount: Amount) -> Budget {
+  Budget.new(described, described.upgrades.filter_map(upgrade => upgrade.cost), amount)
+}
+
 // Each best plan's upgrades.
 fn best_for(budget: Amount, upgrades: [Str]) -> List<Text> {
   described = with_one_well(upgrades)
-  best_plans(described, budget)
+  best_plans(budget_for(described, budget))
     .map(best => best.plan.chosen.map(at => described.upgrades[at].name).join(""))
 }
 
@@ -60,21 +64,20 @@ test "a hundred upgrades take little time if money or alternatives allow few pla
 fn required(upgrade: Str) -> Text { "{upgrade}\nrequired" }
 
 test "the required upgrades may cost all of the budget, and no more" {
-  upgrades =
-    with_one_well([required(well("A", 2, 1)), well("B", 1, 1), required(well("C", 3, 1))]).upgrades
-  expect required_plan(upgrades, 5) == Plan { chosen: [0, 2], cost: 5 }
-  expect required_plan(upgrades, 4) fails :too_dear(5)
+  described = with_one_well([required(well("A", 2, 1)), well("B", 1, 1), required(well("C", 3, 1))])
+  expect budget_for(described, 5).required == Plan { chosen: [0, 2], cost: 5 }
+  expect budget_for(described, 4) fails :too_dear(5)
 }
 
 test "required upgrades that are alternatives allow no plan, whatever the budget" {
   line = each("change Well: 6", "add Spare: deck -> export: 1")
-  upgrades = with_one_well([
+  described = with_one_well([
     "A\ncost 1\n{line}",
     required("B\ncost 1\n{line}"),
     required(well("C", 1, 1)),
     required("D\ncost 1\n{line}"),
-  ]).upgrades
-  expect required_plan(upgrades, each(0, Int.max_value())) fails :alternatives(1, 3)
+  ])
+  expect budget_for(described, each(0, Int.max_value())) fails :alternatives(1, 3)
 }
 
 test "a required upgrade is in every plan, in its written place, even if it loses" {
@@ -123,9 +126,10 @@ test "the best plans are the model's, however they fall into batches" (
     expected = model_report.best_by_budget(tender, funds)
       .map(best => Plan { chosen: best.chosen, cost: best.cost * 100_000 })
     if expected.is_empty() {
-      expect required_plan(described.upgrades, budget) fails :alternatives(_, _) | :too_dear(_)
+      expect budget_for(described, budget) fails :alternatives(_, _) | :too_dear(_)
     } else {
-      expect best_plans(described, budget, batch_size).map(best => best.plan) == expected
+      expect best_plans(budget_for(described, budget), batch_size).map(best => best.plan)
+        == expected
     }
   }
 }

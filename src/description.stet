@@ -22,7 +22,8 @@ pub data Mistake { line_number: Int?, message: Text }
 // What's wrong with the line that's being read.
 data BadLine { message: Text }
 
-pub fn parse(text: Str, needs_costs: Bool = false) -> Description fails Mistake {
+// acceptance.stet then checks that each upgrade has all that it needs.
+pub fn parse(text: Str) -> Description fails Mistake {
   var parser = Parser {}
   for index, line in text.trim_prefix("\u{feff}").lines() {
     parser.read_line(line.trim()) catch bad {
@@ -32,22 +33,6 @@ pub fn parse(text: Str, needs_costs: Bool = false) -> Description fails Mistake 
 
   if parser.description.platform.items.is_empty() {
     fail Mistake { line_number: none, message: "there are no items" }
-  }
-
-  for upgrade in parser.description.upgrades {
-    if upgrade.additions.is_empty() and upgrade.changes.is_empty() {
-      fail Mistake {
-        line_number: none,
-        message: "the upgrade \"{upgrade.name}\" has no add or change lines",
-      }
-    }
-
-    if needs_costs and upgrade.cost is none {
-      fail Mistake {
-        line_number: none,
-        message: "the upgrade \"{upgrade.name}\" has no cost, and --budget needs one",
-      }
-    }
   }
 
   parser.description

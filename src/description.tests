@@ -1,4 +1,5 @@
 import unicode
+import ./acceptance
 import ./drafts { Draft }
 import ./network { Link }
 import ./plans { platform_after }
@@ -14,7 +15,8 @@ fn states_of(text: Str) -> List<(Int, Int)> {
 }
 
 fn complaint(text: Str) -> Text {
-  _ = parse(text) catch mistake { return "{mistake.line_number else 0}: {mistake.message}" }
+  found = parse(text) catch mistake { return "{mistake.line_number else 0}: {mistake.message}" }
+  _ = acceptance.accept(found, none) catch refusal { return "0: {refusal.message}" }
   "accepted"
 }
 

@@ -4,7 +4,7 @@
 import cli
 import io
 import system
-import ./budget { required_plan }
+import ./acceptance
 import ./description
 import ./report
 import ./warnings
@@ -26,7 +26,7 @@ fn report_error(exit_code: u8, message: Str) -> u8 {
 
 fn main() -> u8 {
   options = cli.read<Options>("barrels") catch e { return cli.report(e) }
-  budget = options.budget.map(amount => description.parse_budget(amount)) catch mistake {
+  amount = options.budget.map(text => description.parse_budget(text)) catch mistake {
     return report_error(2, mistake.message)
   }
 
@@ -35,15 +35,13 @@ fn main() -> u8 {
   }
 
   text = input.utf8() else return report_error(1, "the description isn't UTF-8 text")
-  described = description.parse(text, needs_costs: budget is not none) catch mistake {
+  described = description.parse(text) catch mistake {
     place = if mistake.line_number is some(number) { "line {number}: " } else { "" }
     return report_error(1, "{place}{mistake.message}")
   }
 
-  if budget is some(amount) {
-    _ = required_plan(described.upgrades, amount) catch reason {
-      return report_error(1, report.refusal(reason, described.upgrades))
-    }
+  budget = acceptance.accept(described, amount) catch refusal {
+    return report_error(1, refusal.message)
   }
 
   var found = warnings.warnings(described)

@@ -85,7 +85,3 @@ pub data Upgrade {
   cost: Amount? = none,
   is_required: Bool = false,
 }
-
-pub fn Upgrade.known_cost(self) -> Amount {
-  @cost else panic("with a budget, an upgrade that has no cost is refused")
-}

@@ -2,18 +2,18 @@
 import big { Integer }
 import unicode
 import ./bottlenecks { usual_bottlenecks }
-import ./budget { NoPlan, Prospect, best_plans, losses }
+import ./budget { Budget, Prospect, best_plans, losses }
 import ./description { Description }
 import ./distribution { Distribution, Level }
 import ./figures { Precision, amount_text, average_text, chance_text, level_text }
 import ./fraction { Fraction }
-import ./platform { Amount, Platform, Upgrade, tie_name }
+import ./platform { Platform, tie_name }
 import ./upgrades { Assessment }
 
 // The count of the present platform's groups describes the method, so it's no part of the text.
 pub data Report { text: Text, group_count: Int }
 
-pub fn report(description: Description, precision: Precision, budget: Amount? = none) -> Report {
+pub fn report(description: Description, precision: Precision, budget: Budget? = none) -> Report {
   today = Distribution.of(description.platform)
   var sections: List<Text> = [
     summary(today, description.unit, precision),
@@ -26,23 +26,11 @@ pub fn report(description: Description, precision: Precision, budget: Amount? = 
     sections.push(upgrade_table(ranked, description.unit, precision))
   }
 
-  if budget is some(amount) {
-    sections += budget_tables(description, amount, today.average_throughput(), precision)
+  if budget is some(accepted) {
+    sections += budget_tables(accepted, today.average_throughput(), precision)
   }
 
   Report { text: sections.join("\n"), group_count: today.group_count }
-}
-
-// What's said in place of the report.
-pub fn refusal(reason: NoPlan, proposals: [Upgrade]) -> Text {
-  match reason {
-    :alternatives(earlier, later) => {
-      names = "\"{proposals[earlier].name}\" and \"{proposals[later].name}\""
-      "the required upgrades {names} are alternatives, so no plan can have both"
-    }
-    :too_dear(total) =>
-      "the required upgrades cost {amount_text(total)} in all, which is more than the budget"
-  }
 }
 
 fn summary(today: Distribution, unit: Str, precision: Precision) -> Text {
@@ -102,32 +90,30 @@ fn upgrade_table(ranked: [Assessment], unit: Str, precision: Precision) -> Text 
   unicode.format_table(rows, [:right, :left, :right, :right])
 }
 
-fn budget_tables(
-  description: Description,
-  budget: Amount,
-  average_today: Fraction,
-  precision: Precision,
-) -> List<Text> {
-  prospects = best_plans(description, budget)
-  best = prospects.last() else panic("a budget that allows no plan is refused")
+fn budget_tables(budget: Budget, average_today: Fraction, precision: Precision) -> List<Text> {
+  description = budget.described
+  prospects = best_plans(budget)
+  best = prospects[prospects.size - 1]
   rows: List<List<Text>> = [
-    ["Budget", amount_text(budget)],
+    ["Budget", amount_text(budget.amount)],
     ["Cost of plan", amount_text(best.plan.cost)],
     ["Gain", average_text(best.average.minus(average_today), precision), description.unit],
     ["New average", average_text(best.average, precision), description.unit],
   ]
 
   var tables: List<Text> = [unicode.format_table(rows, [:left, :right])]
-  if not best.plan.chosen.is_empty() { tables.push(plan_table(description, best, precision)) }
+  if not best.plan.chosen.is_empty() { tables.push(plan_table(budget, best, precision)) }
   tables.push(less_money_table(description, prospects, average_today, precision))
   tables
 }
 
-fn plan_table(description: Description, best: Prospect, precision: Precision) -> Text {
+fn plan_table(budget: Budget, best: Prospect, precision: Precision) -> Text {
+  description = budget.described
   var rows: List<List<Text>> = [["In the plan", "Cost", "Lost without it ({description.unit})"]]
   for at, loss in losses(description, best) {
-    upgrade = description.upgrades[best.plan.chosen[at]]
-    rows.push([upgrade.name, amount_text(upgrade.known_cost()), average_text(loss, precision)])
+    position = best.plan.chosen[at]
+    cost = amount_text(budget.costs[position])
+    rows.push([description.upgrades[position].name, cost, average_text(loss, precision)])
   }
 
   unicode.format_table(rows, [:left, :right, :right])

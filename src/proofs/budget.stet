@@ -143,8 +143,8 @@ proof fn better_one_is_kept(kept: [Prospect], better: Prospect, after: [Prospect
   }
 }
 
-proof fn same_plan_ties(described: Description, budget: Int, a: Prospect, b: Prospect) {
-  require a.is_allowed(described, budget), b.is_allowed(described, budget), a.plan == b.plan
+proof fn same_plan_ties(budget: Budget, a: Prospect, b: Prospect) {
+  require a.is_allowed(budget), b.is_allowed(budget), a.plan == b.plan
   claim not a.beats(b)
 }
 
