@@ -44,12 +44,7 @@ fn main() -> u8 {
     return report_error(1, refusal.message)
   }
 
-  var found = warnings.warnings(described)
-  if budget is not none {
-    found += warnings.in_every_plan(described) + warnings.between_upgrades(described)
-  }
-
-  for warning in found {
+  for warning in warnings.warnings(described, has_budget: budget is not none) {
     Log.line("barrels: warning: {system.unquoted_line(warning)}")
   }
 

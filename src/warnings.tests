@@ -1,4 +1,14 @@
-fn warnings_for(lines: [Str]) -> List<Text> { warnings(description.parse(lines.join("\n"))) }
+fn warnings_for(lines: [Str]) -> List<Text> {
+  warnings(description.parse(lines.join("\n")), has_budget: false)
+}
+
+// The warnings that a budget adds after those.
+fn budget_warnings_for(lines: [Str]) -> List<Text> {
+  all = warnings(description.parse(lines.join("\n")), has_budget: true)
+  without = warnings_for(lines)
+  expect all[..without.size] == without
+  all[without.size..]
+}
 
 test "a misspelled junction cuts off both sides of it" {
   expect warnings_for(["item Well: reservoir -> deck: 1", "item Pump: dekc -> export: 1"]) == [
@@ -54,7 +64,7 @@ test "a slipped capital in a junction's name gets a warning, though both halves 
 }
 
 // The names in one row differ only in capitals from A to Z, and those in different rows don't.
-const spellings: List<List<Text>> = [
+const name_rows: List<List<Text>> = [
   ["reservoir", "Reservoir", "RESERVOIR"],
   ["export", "Export", "exporT"],
   ["train A", "Train A", "train a"],
@@ -70,7 +80,7 @@ data Name { row: Row, column: Column }
 type Names = List<Name> where it.size <= 8
 type NamesByUpgrade = List<Names> where it.size <= 3
 
-fn Name.text(self) -> Text { spellings[@row][@column] }
+fn Name.text(self) -> Text { name_rows[@row][@column] }
 
 // These items name each junction in turn, and leave none cut off or backward.
 fn items_through(names: [Name], keyword: Str) -> List<Text> {
@@ -92,7 +102,7 @@ fn items_through(names: [Name], keyword: Str) -> List<Text> {
 // The spellings of each name that has several, if one of them isn't among the known ones.
 fn split_names(names: [Name], known: [Name]) -> List<List<Text>> {
   List
-    .filled_by(spellings.size, row => Set.of(names.filter(name => name.row == row)).keys())
+    .filled_by(name_rows.size, row => Set.of(names.filter(name => name.row == row)).keys())
     .filter(alike => alike.size > 1 and alike.any(name => not known.has(name)))
     .map(alike => alike.map(name => name.text()))
 }
@@ -108,7 +118,7 @@ test "each junction that capitals split gets one warning, where a spelling is fi
     expected += split_names(today + added, known: today).map(alike => ["Plan {at}"] + alike)
   }
 
-  quoted = warnings(description.parse(lines.join("\n"))).map(quoted_in)
+  quoted = warnings_for(lines).map(quoted_in)
   expect quoted.sorted() == expected.sorted()
 }
 
@@ -125,7 +135,7 @@ fn quoted_between(upgrades: [Str]) -> List<Text> {
     for n, name in junctions.words().list() { text.add("add Well {n}: reservoir -> {name}: 1\n") }
   }
 
-  between_upgrades(description.parse(text)).map(warning => quoted_in(warning).join(" "))
+  spellings.between_upgrades(description.parse(text)).map(warning => quoted_in(warning).join(" "))
 }
 
 test quoted_between {
@@ -158,7 +168,7 @@ test "a junction that two upgrades bring in with different capitals gets one mor
     brought_in += added.filter(name => not today.has(name)).map(name => (at, name))
   }
 
-  quoted = between_upgrades(description.parse(lines.join("\n"))).map(quoted_in)
+  quoted = budget_warnings_for(lines).map(quoted_in)
   expect quoted.sorted() == split_names(disputed(brought_in), known: []).sorted()
 }
 
@@ -187,8 +197,7 @@ test "items that differ only in capitals get the warnings that junctions would, 
     brought_in += added.map(name => (at, name))
   }
 
-  described = description.parse(lines.join("\n"))
-  (alone, between) = (warnings(described), between_upgrades(described))
+  (alone, between) = (warnings_for(lines), budget_warnings_for(lines))
   expect alone.map(quoted_in).sorted() == expected.sorted()
   expect between.map(quoted_in).sorted() == split_names(disputed(brought_in), known: []).sorted()
   expect (alone + between).all(warning => warning.contains(" are different items, "))
@@ -205,6 +214,35 @@ test "even an alternative connects an item, and only one that's added and not ba
     "add New: template -> export: 1",
     "add Spur: sput -> export: 1",
   ]
-  expect in_every_plan(description.parse(lines.join("\n")))
+  expect budget_warnings_for(lines)
     == [`in the upgrade "Lay", "Spur" is cut off from the reservoir in every plan`]
+}
+
+test "today's warnings come first, then each upgrade's, and then those for a budget" {
+  lines: List<Text> = [
+    "item Idle: reservoir -> deck: 1",
+    "item idle: reservoir -> Export: 1",
+    "upgrade A",
+    "add IDLE: reservoir -> hub: 1",
+    "add Line: Deck -> export: 1",
+    "upgrade B",
+    "add Riser: Hub -> export: 1",
+  ]
+  expect warnings_for(lines) == [
+    `"export" and "Export" are different junctions, and differ only in capitals`,
+    `"Idle" and "idle" are different items, and differ only in capitals`,
+    `nothing leads from "Idle" to the export line`,
+    `nothing leads from "idle" to the export line`,
+    `in the upgrade "A", "deck" and "Deck" are different junctions, and differ only in capitals`,
+    `in the upgrade "A", "Idle", "idle" and "IDLE" are different items, and differ only in capitals`,
+    `in the upgrade "A", nothing leads from "IDLE" to the export line`,
+    `in the upgrade "A", nothing leads from the reservoir to "Line"`,
+    `in the upgrade "B", nothing leads from the reservoir to "Riser"`,
+  ]
+  expect budget_warnings_for(lines) == [
+    `in the upgrade "A", "IDLE" is cut off from the export line in every plan`,
+    `in the upgrade "A", "Line" is cut off from the reservoir in every plan`,
+    `in the upgrade "B", "Riser" is cut off from the reservoir in every plan`,
+    `between upgrades, "hub" and "Hub" are different junctions, and differ only in capitals`,
+  ]
 }
