@@ -10,40 +10,41 @@ import ./totals { can_make }
 import ./wide_lines { merged_network, stands_in_for }
 
 pub type Banks {
+  // The platform as it was written, whose network has a link for each item.
   pub readonly platform: Platform,
-  // The platform's network, with the two ends of each wide line made one junction.
-  pub readonly merged: Network,
-  // This has the same junctions as that, and a link for each bank.
-  pub readonly network: Network,
+  // The network that flows are worked out on, which has a link for each bank.
+  pub readonly bank_network: Network,
   // For each item, the position of its bank.
   pub readonly bank_of: List<Size>,
+  // The proofs' step between those networks: a link for each item, with wide lines' ends merged.
+  pub readonly merged: ProofOnly<Network>,
 }
   claim stands_in_for(@merged, @platform)
-  claim @network.links_at.size == @merged.links_at.size
+  claim @bank_network.links_at.size == @merged.links_at.size
   claim @bank_of.size == @platform.items.size and @bank_of.size == @merged.links.size
   claim every item, bank in @bank_of {
-    bank < @network.links.size and @network.links[bank] == @merged.links[item]
+    bank < @bank_network.links.size and @bank_network.links[bank] == @merged.links[item]
   }
 
 pub fn Banks.of(take platform: Platform) -> Banks {
   claim result.platform == old platform
 
   merged = merged_network(platform)
-  var network = merged.without_links()
+  var bank_network = merged.without_links()
   var bank_of = List<Size>(), positions = Map<Link, Size>()
   for at, link in merged.links {
-    invariant network.links_at.size == merged.links_at.size and bank_of.size == at
-    invariant every known, bank in positions { network.links.get(bank) == known }
+    invariant bank_network.links_at.size == merged.links_at.size and bank_of.size == at
+    invariant every known, bank in positions { bank_network.links.get(bank) == known }
 
     if not positions.has(link) {
-      positions[link] = network.links.size
-      network.add(link)
+      positions[link] = bank_network.links.size
+      bank_network.add(link)
     }
 
     bank_of.push(positions[link])
   }
 
-  Banks { platform, merged, network, bank_of }
+  Banks { platform, bank_network, bank_of, merged: proof_only(merged) }
 }
 
 // Those of these items that are in the bank. They may be just the platform's first few.
@@ -69,15 +70,15 @@ pub spec fn total_in(capacities: [Rate], bank_of: [Size], bank: Int) -> Int {
 // There's a rate for each item, and these are the banks' totals of them.
 pub spec fn Banks.adds_up(self, rates: [Rate], totals: [Rate]) -> Bool {
   rates.size == @bank_of.size
-    and totals.size == @network.links.size
+    and totals.size == @bank_network.links.size
     and every bank in 0..totals.size { totals[bank] == total_in(rates, @bank_of, bank) }
 }
 
 pub fn Banks.items_by_bank(self) -> List<List<Item>> {
-  claim result.size == @network.links.size
+  claim result.size == @bank_network.links.size
   claim every bank, items in result { items == @items(bank) }
 
-  var found = List.filled(@network.links.size, List<Item>())
+  var found = List.filled(@bank_network.links.size, List<Item>())
   for at, item in @platform.items {
     invariant every bank, items in found {
       items == items_in(@platform.items[..at], @bank_of, bank)

@@ -24,12 +24,12 @@ pub spec fn Block.has(self, banks: Banks, capacities: [Rate]) -> Bool {
 
 // Each bank can be at its floor.
 pub spec fn Block.is_possible(self, banks: Banks) -> Bool {
-  @floor.size == banks.network.links.size
+  @floor.size == banks.bank_network.links.size
     and every bank, total in @floor { can_make(banks.items(bank), total) }
 }
 
 pub spec fn are_totals_of(banks: Banks, totals: [Totals]) -> Bool {
-  totals.size == banks.network.links.size
+  totals.size == banks.bank_network.links.size
     and every bank in 0..totals.size { totals[bank].items == banks.items(bank) }
 }
 

@@ -4,9 +4,10 @@ part proofs/bottlenecks
 import ./combinations { Combination, combinations, is_chance, weight_where }
 import ./distribution { Distribution }
 import ./fraction { Fraction }
-import ./groups { Outcome, has_outcome }
+import ./network { Outcome }
 import ./platform { Platform }
 import ./ranking { comes_before, largest_first }
+import ./rules { has_outcome }
 
 // `item` is a position in the platform, or none for a tie, in which no single item is to blame.
 pub data Bottleneck { item: Size?, chance: Fraction, chance_below_full: Fraction }

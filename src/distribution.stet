@@ -8,10 +8,10 @@ import ./combinations {
   Combination, combinations, is_chance, total_weight, weight_where, weighted_flow,
 }
 import ./fraction { Fraction }
-import ./groups { Group, Groups, Outcome, covers_once, has_outcome }
-import ./network { Network, Rate, Side }
+import ./groups { Group, Groups, covers_once }
+import ./network { Network, Outcome, Rate, Side }
 import ./platform { Item, Platform, State, is_best, is_combination }
-import ./rules { is_cut, max_flow, width }
+import ./rules { has_outcome, is_cut, max_flow, width }
 import ./totals { whole_weight }
 
 // An outcome's chance is its weight divided by the total.

@@ -10,59 +10,13 @@ import big { Integer }
 import ./banks { Banks, cut_is_as_wide, flow_is_shared_out, total_in }
 import ./blocks { Block, are_totals_of, weight_within }
 import ./flow { Flow, NarrowestCuts, is_outermost, is_part_of, maximize }
-import ./network { Network, Rate, Side, crosses, export_line }
+import ./network { Network, Outcome, Rate, Side, crosses, export_line }
 import ./platform { Item, Platform, is_combination }
 import ./rules {
-  delivers, fills_a_cut, is_bottleneck, is_cut, is_flow, is_maximum, leads_over, surplus, width,
+  delivers, fills_a_cut, has_outcome, is_bottleneck, is_cut, is_flow, is_maximum, leads_over,
+  surplus, width,
 }
 import ./totals { Totals, is_next }
-
-// What an engineer would see in one combination.
-pub data Outcome { throughput: i128, is_bottleneck: List<Bool> }
-
-pub spec fn has_outcome(network: Network, capacities: [Rate], outcome: Outcome) -> Bool {
-  capacities.size == network.links.size
-    and outcome.is_bottleneck.size == network.links.size
-    and is_maximum(network, capacities, outcome.throughput)
-    and fills_a_cut(network, capacities, outcome.throughput)
-    and every at, link in network.links {
-      outcome.is_bottleneck[at] == is_bottleneck(network, capacities, outcome.throughput, link)
-    }
-}
-
-// More capacity in one item alone raises production if that item is a bottleneck, and otherwise
-// does nothing, however much is added. Production never rises by more than what was added.
-pub proof fn only_a_bottleneck_repays_capacity(
-  network: Network,
-  capacities: [Rate],
-  item: Size,
-  raised: Rate,
-  before: Outcome,
-  after: Outcome,
-) {
-  require item < capacities.size, raised > capacities[item]
-  require has_outcome(network, capacities, before)
-  require has_outcome(network, capacities.with_item_at(item, raised), after)
-  claim before.is_bottleneck[item] == (after.throughput > before.throughput)
-  claim 0 <= after.throughput - before.throughput <= raised - capacities[item]
-
-  // Each throughput is the width of a narrowest cut, and only cuts through the item get wider.
-  more = capacities.with_item_at(item, raised)
-  rules.more_capacity_never_hurts(network, capacities, more, before.throughput, after.throughput)
-  prove every cut: List<Side> {
-    if is_cut(network, cut) {
-      before.throughput <= width(network.links, capacities, cut)
-        and after.throughput <= width(network.links, more, cut)
-        and width(network.links, more, cut)
-          == width(network.links, capacities, cut)
-            + if leads_over(network.links[item], cut) { raised - capacities[item] } else { 0 }
-    }
-  } by {
-    rules.cut_limits_maximum(network, capacities, before.throughput, cut)
-    rules.cut_limits_maximum(network, more, after.throughput, cut)
-    rules.width_after_change(network.links, capacities, item, raised, cut)
-  }
-}
 
 pub data Group { block: Block, outcome: Outcome }
 
@@ -79,7 +33,8 @@ pub spec fn Group.is_right(self, banks: Banks) -> Bool {
 data Pending { block: Block, flow: Flow }
 
 spec fn Pending.is_ready(self, banks: Banks) -> Bool {
-  @block.is_possible(banks) and delivers(banks.network, @block.floor, @flow.rates, @flow.throughput)
+  @block.is_possible(banks)
+    and delivers(banks.bank_network, @block.floor, @flow.rates, @flow.throughput)
 }
 
 // Gives out the groups one at a time, since there may be too many to keep.
@@ -112,7 +67,7 @@ pub fn Groups.of(take platform: Platform) -> Groups {
 
   banks = Banks.of(platform)
   totals = banks.items_by_bank().map(items => Totals.of(items))
-  first = Pending { block: Block.everything(banks, totals), flow: Flow.stopped(banks.network) }
+  first = Pending { block: Block.everything(banks, totals), flow: Flow.stopped(banks.bank_network) }
   Groups { banks, totals, pending: [first] }
 }
 
@@ -137,14 +92,14 @@ pub Groups is Iterator {
     var current = try @pending.pop()
     spec whole = current.block
     spec others = @pending
-    var cuts = maximize(@banks.network, current.block.floor, edit current.flow)
+    var cuts = maximize(@banks.bank_network, current.block.floor, edit current.flow)
     spec solved = current.flow
     spec outermost = cuts
-    if is_worth_trimming(@banks.network, current.block, cuts) {
-      cuts = cuts.trimmed(@banks.network)
+    if is_worth_trimming(@banks.bank_network, current.block, cuts) {
+      cuts = cuts.trimmed(@banks.bank_network)
     }
 
-    to_fix = banks_to_fix(@banks.network, @totals, current.block, cuts)
+    to_fix = banks_to_fix(@banks.bank_network, @totals, current.block, cuts)
     for at, bank in to_fix {
       invariant are_totals_of(@banks, @totals)
       invariant current.block.floor == whole.floor and current.flow == solved
@@ -170,8 +125,11 @@ pub Groups is Iterator {
     }
 
     // Each item of a bank is on the cuts that the bank is on.
-    on_both_cuts =
-      @banks.merged.links.map(link => crosses(link, cuts.first) and crosses(link, cuts.last))
+    on_both_cuts = @banks.bank_of.map(bank => {
+      link = @banks.bank_network.links[bank]
+      crosses(link, cuts.first) and crosses(link, cuts.last)
+    })
+
     outcome = Outcome { throughput: current.flow.throughput, is_bottleneck: on_both_cuts }
     group = Group { block: current.block, outcome }
     prove every capacities: List<Rate> {

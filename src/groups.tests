@@ -10,7 +10,7 @@ test "each combination is in one group, which has its flow and its bottlenecks" 
   banks = Banks.of(platform_of(machines))
   for combination in model.combinations(machines) {
     pipes = combination.pipes
-    var totals = List.filled(banks.network.links.size, 0)
+    var totals = List.filled(banks.bank_network.links.size, 0)
     for at, pipe in pipes { totals[banks.bank_of[at]] += pipe.capacity }
     homes = groups.filter(group => every bank, floor in group.block.floor {
       totals[bank] == floor or (totals[bank] > floor and not group.block.is_fixed[bank])

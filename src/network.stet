@@ -25,6 +25,9 @@ pub fn crosses(link: Link, cut: [Side]) -> Bool {
   cut[link.from] == :upstream and cut[link.to] == :downstream
 }
 
+// What an engineer would see in one combination of capacities. It has a Bool for each link.
+pub data Outcome { throughput: i128, is_bottleneck: List<Bool> }
+
 pub type Network {
   pub readonly links: List<Link>,
   // For each junction, the positions of the links that enter or leave it.

@@ -2,7 +2,7 @@
 // definitions, and no code does.
 part proofs/cuts, proofs/rules
 
-import ./network { Link, Network, Rate, Side, export_line, reservoir }
+import ./network { Link, Network, Outcome, Rate, Side, export_line, reservoir }
 
 // What a link at this rate brings to a junction, less what it takes away.
 pub spec fn brought_to(junction: Int, link: Link, rate: Int) -> Int {
@@ -113,5 +113,49 @@ pub spec fn is_bottleneck(
     if is_cut(network, cut) and width(network.links, capacities, cut) == throughput {
       leads_over(link, cut)
     }
+  }
+}
+
+pub spec fn has_outcome(network: Network, capacities: [Rate], outcome: Outcome) -> Bool {
+  capacities.size == network.links.size
+    and outcome.is_bottleneck.size == network.links.size
+    and is_maximum(network, capacities, outcome.throughput)
+    and fills_a_cut(network, capacities, outcome.throughput)
+    and every at, link in network.links {
+      outcome.is_bottleneck[at] == is_bottleneck(network, capacities, outcome.throughput, link)
+    }
+}
+
+// More capacity in one item alone raises production if that item is a bottleneck, and otherwise
+// does nothing, however much is added. Production never rises by more than what was added.
+pub proof fn only_a_bottleneck_repays_capacity(
+  network: Network,
+  capacities: [Rate],
+  item: Size,
+  raised: Rate,
+  before: Outcome,
+  after: Outcome,
+) {
+  require item < capacities.size, raised > capacities[item]
+  require has_outcome(network, capacities, before)
+  require has_outcome(network, capacities.with_item_at(item, raised), after)
+  claim before.is_bottleneck[item] == (after.throughput > before.throughput)
+  claim 0 <= after.throughput - before.throughput <= raised - capacities[item]
+
+  // Each throughput is the width of a narrowest cut, and only cuts through the item get wider.
+  more = capacities.with_item_at(item, raised)
+  more_capacity_never_hurts(network, capacities, more, before.throughput, after.throughput)
+  prove every cut: List<Side> {
+    if is_cut(network, cut) {
+      before.throughput <= width(network.links, capacities, cut)
+        and after.throughput <= width(network.links, more, cut)
+        and width(network.links, more, cut)
+          == width(network.links, capacities, cut)
+            + if leads_over(network.links[item], cut) { raised - capacities[item] } else { 0 }
+    }
+  } by {
+    cut_limits_maximum(network, capacities, before.throughput, cut)
+    cut_limits_maximum(network, more, after.throughput, cut)
+    width_after_change(network.links, capacities, item, raised, cut)
   }
 }

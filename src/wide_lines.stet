@@ -3,10 +3,11 @@
 // on such flowlines, or along such a header, make one bank.
 part proofs/wide_lines
 
-import ./groups { Outcome, has_outcome }
-import ./network { Link, Network, Rate, Side, export_line, reservoir }
+import ./network { Link, Network, Outcome, Rate, Side, export_line, reservoir }
 import ./platform { Item, Platform, is_combination }
-import ./rules { fills_a_cut, is_bottleneck, is_cut, is_maximum, is_narrowest, leads_over, width }
+import ./rules {
+  fills_a_cut, has_outcome, is_bottleneck, is_cut, is_maximum, is_narrowest, leads_over, width,
+}
 
 // In each combination, the items as they were written have this network's flow and bottlenecks.
 pub spec fn stands_in_for(merged: Network, platform: Platform) -> Bool {

@@ -18,7 +18,7 @@ spec fn if_in_bank(bank_of: [Size], item: Int, bank: Int, amount: Int) -> Int {
 proof fn adds_up_by_bank(banks: Banks, rates: [Rate], totals: [Rate], holds: fn(Link) -> Bool) {
   require banks.adds_up(rates, totals)
   claim total_where(banks.merged.links, rates, holds)
-    == total_where(banks.network.links, totals, holds)
+    == total_where(banks.bank_network.links, totals, holds)
 
   (links, bank_of) = (banks.merged.links, banks.bank_of)
   (items, all_banks) = (range_list(0, rates.size), range_list(0, totals.size))
@@ -35,10 +35,10 @@ proof fn adds_up_by_bank(banks: Banks, rates: [Rate], totals: [Rate], holds: fn(
   }
 
   prove every bank in all_banks {
-    rate_if(banks.network.links, totals, bank, holds)
+    rate_if(banks.bank_network.links, totals, bank, holds)
       == items.sum(item => if_in_bank(bank_of, item, bank, rate_if(links, rates, item, holds)))
   } by {
-    cases holds(banks.network.links[bank])
+    cases holds(banks.bank_network.links[bank])
   }
 
   sum_by_rows_or_columns(
@@ -46,13 +46,13 @@ proof fn adds_up_by_bank(banks: Banks, rates: [Rate], totals: [Rate], holds: fn(
     all_banks,
     (item, bank) => if_in_bank(bank_of, item, bank, rate_if(links, rates, item, holds)),
     item => rate_if(links, rates, item, holds),
-    bank => rate_if(banks.network.links, totals, bank, holds),
+    bank => rate_if(banks.bank_network.links, totals, bank, holds),
   )
 }
 
 pub proof fn cut_is_as_wide(banks: Banks, capacities: [Rate], totals: [Rate], cut: [Side]) {
   require banks.adds_up(capacities, totals)
-  claim width(banks.merged.links, capacities, cut) == width(banks.network.links, totals, cut)
+  claim width(banks.merged.links, capacities, cut) == width(banks.bank_network.links, totals, cut)
 
   adds_up_by_bank(banks, capacities, totals, link => leads_over(link, cut))
 }
@@ -67,11 +67,11 @@ proof fn surplus_is_in_less_out(links: [Link], rates: [Rate], junction: Int) {
 proof fn surplus_is_the_same(banks: Banks, rates: [Rate], totals: [Rate], junction: Int) {
   require banks.adds_up(rates, totals)
   claim surplus(banks.merged.links, rates, junction)
-    == surplus(banks.network.links, totals, junction)
+    == surplus(banks.bank_network.links, totals, junction)
 
   // What enters the junction is the same for items as for banks, and so is what leaves.
   surplus_is_in_less_out(banks.merged.links, rates, junction)
-  surplus_is_in_less_out(banks.network.links, totals, junction)
+  surplus_is_in_less_out(banks.bank_network.links, totals, junction)
   adds_up_by_bank(banks, rates, totals, link => link.to == junction)
   adds_up_by_bank(banks, rates, totals, link => link.from == junction)
 }
@@ -117,7 +117,7 @@ pub proof fn flow_is_shared_out(
   flows: [Rate],
   amount: Int,
 ) {
-  require banks.adds_up(capacities, totals), delivers(banks.network, totals, flows, amount)
+  require banks.adds_up(capacities, totals), delivers(banks.bank_network, totals, flows, amount)
   claim any rates: List<Rate> { delivers(banks.merged, capacities, rates, amount) }
 
   rates = shares(capacities, banks.bank_of, flows)
@@ -125,8 +125,9 @@ pub proof fn flow_is_shared_out(
     shares_add_up(capacities, banks.bank_of, flows, bank)
   }
 
-  prove every junction in 0..banks.network.links_at.size {
-    surplus(banks.merged.links, rates, junction) == surplus(banks.network.links, flows, junction)
+  prove every junction in 0..banks.bank_network.links_at.size {
+    surplus(banks.merged.links, rates, junction)
+      == surplus(banks.bank_network.links, flows, junction)
   } by {
     surplus_is_the_same(banks, rates, flows, junction)
   }
