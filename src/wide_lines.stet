@@ -49,7 +49,7 @@ fn far_ends(platform: Platform) -> List<Size> {
   claim are_far_ends(platform, result)
 
   network = platform.network
-  best = platform.items.map(item => item.highest_capacity())
+  highest = platform.items.map(item => item.highest_capacity())
 
   // A dead end is no way out, any more than a line into the reservoir is, so it's merged with that.
   is_drained = network.reachable(export_line, at => {
@@ -63,7 +63,7 @@ fn far_ends(platform: Platform) -> List<Size> {
     invariant are_far_ends(platform, ends)
 
     line = only_way_out(network, ends, junction) else continue
-    if not is_wide(platform, best, line) { continue }
+    if not is_wide(platform, highest, line) { continue }
     far_end = ends[line.to]
     ends = ends.map(end => if end == junction { far_end } else { end })
   }
@@ -88,45 +88,87 @@ fn only_way_out(network: Network, ends: [Size], junction: Size) -> Link? {
   if exits.all(at => links[at] == line) { line } else { none }
 }
 
-// Whether the wells behind a line make less at their best than its items carry at their lowest.
-fn is_wide(platform: Platform, best: [Rate], line: Link) -> Bool {
-  proved require are_ceilings(platform.items, best)
+// Whether the wells behind a line make less at their best than the line carries at its lowest.
+// `highest` has each item's highest capacity.
+fn is_wide(platform: Platform, highest: [Rate], line: Link) -> Bool {
+  proved require are_ceilings(platform.items, highest)
   proved require line.from != reservoir and max(line.from, line.to) < platform.network.links_at.size
   claim if result { pulls_upstream(platform, line.from, line.to) }
 
-  (network, links) = (platform.network, platform.network.links)
-  floors = List.filled_by(links.size, at => {
-    if links[at] == line { platform.items[at].lowest_capacity() } else { Rate(0) }
-  })
+  // A line that can drop to 0 is never wide, whatever is behind it. Stopping here spares a search
+  // of the network for each flowline that can fail.
+  line_total = line_at_lowest(platform, line)
+  if line_total == 0 { return false }
 
-  lowest = floors.sum()
-  if lowest == 0 { return false }
-
-  // What comes back from the line's far end, or from the export line, never needs this line.
-  feeds = List.filled_by(links.size, at => {
-    if links[at].from == line.to or links[at].from == export_line { Rate(0) } else { best[at] }
-  })
-
-  is_behind = network.reachable(line.from, at => {
-    if feeds[at] > 0 and links[at].from != reservoir { links[at].from } else { none }
-  })
-
-  var entering: Rate = 0
-  for at, link in links {
-    if is_behind[link.to] and not is_behind[link.from] { entering += feeds[at] }
-  }
-
+  network = platform.network
+  is_behind = junctions_behind(network, highest, line)
+  wells_total = wells_at_best(network, highest, is_behind)
   prove every capacities: List<Rate> {
     every cut: List<Side> {
-      if entering < lowest
+      if wells_total < line_total
           and is_combination(platform.items, capacities)
           and is_narrowest(network, capacities, cut) {
         not leads_over(line, cut)
       }
     }
   } by {
-    wide_line_is_not_cut(network, capacities, cut, line, floors, feeds, is_behind)
+    wide_line_is_not_cut(network, capacities, cut, line, highest, is_behind)
   }
 
-  entering < lowest
+  wells_total < line_total
+}
+
+// A line may be several items side by side.
+fn line_at_lowest(platform: Platform, line: Link) -> Rate {
+  claim every capacities: List<Rate> {
+    if is_combination(platform.items, capacities) {
+      result <= line_capacity(platform.network.links, capacities, line)
+    }
+  }
+
+  var total: Rate = 0
+  for at, link in platform.network.links {
+    invariant every capacities: List<Rate> {
+      if is_combination(platform.items, capacities) {
+        total <= range_list(0, at).sum(other => if platform.network.links[other] == line {
+          Int(capacities[other])
+        } else {
+          0
+        })
+      }
+    }
+
+    if link == line { total += platform.items[at].lowest_capacity() }
+  }
+
+  total
+}
+
+// Whether flow can come from each junction to the line, not counting the reservoir itself.
+fn junctions_behind(network: Network, highest: [Rate], line: Link) -> List<Bool> {
+  proved require highest.size == network.links.size
+  proved require line.from != reservoir and line.from < network.links_at.size
+  claim are_behind(network, highest, line, result)
+
+  network.reachable(line.from, at => {
+    from = network.links[at].from
+
+    // What comes back from the line's far end, or from the export line, never needs this line.
+    comes_back = from == line.to or from == export_line
+    if highest[at] == 0 or from == reservoir or comes_back { none } else { from }
+  })
+}
+
+// The most that the wells can bring to these junctions. A well is an item that leaves the
+// reservoir.
+fn wells_at_best(network: Network, highest: [Rate], is_behind: [Bool]) -> Rate {
+  proved require highest.size == network.links.size and is_behind.size == network.links_at.size
+  claim result == brought_by_wells(network.links, highest, is_behind)
+
+  var total: Rate = 0
+  for at, link in network.links {
+    if link.from == reservoir and is_behind[link.to] { total += highest[at] }
+  }
+
+  total
 }

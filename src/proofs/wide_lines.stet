@@ -14,15 +14,38 @@ spec fn pulls_upstream(platform: Platform, one: Size, other: Size) -> Bool {
   }
 }
 
-spec fn are_ceilings(items: [Item], best: [Rate]) -> Bool {
-  best.size == items.size and every at, item in items {
-    every state in item.states { state.capacity <= best[at] }
+spec fn are_ceilings(items: [Item], highest: [Rate]) -> Bool {
+  highest.size == items.size and every at, item in items {
+    every state in item.states { state.capacity <= highest[at] }
   }
 }
 
-// What a link can bring into the junctions that are behind a line.
-spec fn brought_behind(link: Link, feed: Rate, is_behind: [Bool]) -> Int {
-  if is_behind.get(link.to) == true and is_behind.get(link.from) == false { feed } else { 0 }
+spec fn line_capacity(links: [Link], capacities: [Rate], line: Link) -> Int {
+  require capacities.size == links.size
+
+  range_list(0, links.size).sum(at => if links[at] == line { Int(capacities[at]) } else { 0 })
+}
+
+// Flow can only enter these junctions from the reservoir, the line's far end or the export line.
+spec fn are_behind(network: Network, highest: [Rate], line: Link, is_behind: [Bool]) -> Bool {
+  highest.size == network.links.size
+    and is_behind.size == network.links_at.size
+    and is_behind.get(line.from) == true
+    and not is_behind[reservoir]
+    and every at, link in network.links {
+      if is_behind[link.to] and not is_behind[link.from] and highest[at] > 0 {
+        link.from == reservoir or link.from == line.to or link.from == export_line
+      }
+    }
+}
+
+spec fn brought_by_wells(links: [Link], highest: [Rate], is_behind: [Bool]) -> Int {
+  require highest.size == links.size
+
+  range_list(0, links.size).sum(at => {
+    is_well_behind = links[at].from == reservoir and is_behind.get(links[at].to) == true
+    if is_well_behind { Int(highest[at]) } else { 0 }
+  })
 }
 
 // A cut across the line gets narrower if the junctions behind the line are moved downstream.
@@ -31,30 +54,21 @@ proof fn wide_line_is_not_cut(
   capacities: [Rate],
   cut: [Side],
   line: Link,
-  floors: [Rate],
-  feeds: [Rate],
+  highest: [Rate],
   is_behind: [Bool],
 ) {
-  require is_narrowest(network, capacities, cut), is_behind.size == cut.size
-  require floors.size == network.links.size, feeds.size == network.links.size
-  require is_behind.get(line.from) == true, not is_behind[reservoir]
-  require every at, link in network.links {
-    floors[at] <= (if link == line { capacities[at] } else { 0 })
-      and (link.from == line.to or link.from == export_line or capacities[at] <= feeds[at])
-  }
-
-  require range_list(0, feeds.size)
-      .sum(at => brought_behind(network.links[at], feeds[at], is_behind))
-    < floors.sum()
+  require is_narrowest(network, capacities, cut), are_behind(network, highest, line, is_behind)
+  require every at, capacity in capacities { capacity <= highest[at] }
+  require brought_by_wells(network.links, highest, is_behind)
+    < line_capacity(network.links, capacities, line)
   claim not leads_over(line, cut)
 
-  (links, all) = (network.links, range_list(0, network.links.size))
+  links = network.links
   moved = range_list(0, cut.size).map(at => if is_behind[at] { Side.downstream } else { cut[at] })
   if leads_over(line, cut) {
-    // The cut loses the line, and gains only links that enter the junctions behind it.
-    prove width(links, capacities, moved) + all.sum(at => Int(floors[at]))
-      <= width(links, capacities, cut)
-        + all.sum(at => brought_behind(links[at], feeds[at], is_behind))
+    // The cut loses the line, and gains only the wells behind it.
+    prove width(links, capacities, moved) + line_capacity(links, capacities, line)
+      <= width(links, capacities, cut) + brought_by_wells(links, highest, is_behind)
   }
 }
 
