@@ -304,11 +304,11 @@ test "an upgrade doesn't pay for the junctions of those before it" {
 }
 
 test "an upgrade's platform is what it would be if it were the only upgrade" (draft: Draft) {
-  today = Draft { ..draft, proposals: [] }.text()
+  today = Draft { ..draft, edits: [] }.text()
   together = parse(draft.text())
-  for at, plan in draft.plans() {
+  for at, proposal in draft.proposals() {
     expect together.platform == parse(today).platform
-    alone = parse(today + plan.lines)
+    alone = parse(today + proposal.text)
     expect [together.upgrades[at]] == alone.upgrades
     expect platform_after(together, [at]) == platform_after(alone, [0])
   }

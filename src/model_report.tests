@@ -1,7 +1,8 @@
 // The report that README.md and NOTES.md ask for, from trying every combination and every cut. It
 // calls nothing of the program's. Its lines have one space between their words.
 import big { Integer }
-import ./drafts { Draft, Equipment, Plan, chance_places }
+import ./drafts { Draft, Proposal }
+import ./equipment { Equipment, chance_places }
 import ./model { Pipe }
 import ./offers { Tender, offer_name, tenths }
 
@@ -144,13 +145,14 @@ fn bottleneck_table(items: [Equipment], cases: [Case], full: Int, is_exact: Bool
   lines
 }
 
-fn upgrade_table(plans: [Plan], today: [Case], is_exact: Bool) -> List<Text> {
-  averages = plans.map(plan => weighted_sum(cases_of(plan.items), case => case.flow))
+fn upgrade_table(proposals: [Proposal], today: [Case], is_exact: Bool) -> List<Text> {
+  averages = proposals.map(one => weighted_sum(cases_of(one.items), case => case.flow))
   gains = averages.map(average => average.sub(weighted_sum(today, case => case.flow)))
   var lines: List<Text> = ["Rank Upgrade Gain (bbl/d) New average"]
   for at in largest_first(gains) {
     rank = 1 + count_above(gains, gains[at])
-    lines.push("{rank} {plans[at].name} {rate(gains[at], is_exact)} {rate(averages[at], is_exact)}")
+    figures = "{rate(gains[at], is_exact)} {rate(averages[at], is_exact)}"
+    lines.push("{rank} {proposals[at].name} {figures}")
   }
 
   lines
@@ -168,7 +170,7 @@ pub fn sections(draft: Draft, is_exact: Bool) -> List<List<Text>> {
     bottleneck_table(items, cases, full, is_exact),
   ]
 
-  if not draft.proposals.is_empty() { all.push(upgrade_table(draft.plans(), cases, is_exact)) }
+  if not draft.edits.is_empty() { all.push(upgrade_table(draft.proposals(), cases, is_exact)) }
   all
 }
 
@@ -267,10 +269,10 @@ fn warning(items: [Equipment], item: Equipment) -> Text? {
 
 pub fn warnings(draft: Draft) -> List<Text> {
   today = draft.today()
-  today.filter_map(item => warning(today, item)) + draft.plans().flat_map(plan => {
-    plan.items[today.size..]
-      .filter_map(item => warning(plan.items, item))
-      .map(text => "in the upgrade \"{plan.name}\", {text}")
+  today.filter_map(item => warning(today, item)) + draft.proposals().flat_map(proposal => {
+    proposal.items[today.size..]
+      .filter_map(item => warning(proposal.items, item))
+      .map(text => "in the upgrade \"{proposal.name}\", {text}")
   })
 }
 

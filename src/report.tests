@@ -84,7 +84,7 @@ fn refused_line(text: Str) -> Int? {
 }
 
 test "no item can take the name of a bottleneck row that isn't an item's" (drawn: Draft) {
-  draft = Draft { ..drawn, proposals: [] }
+  draft = Draft { ..drawn, edits: [] }
   labels = report_on(draft.text())
     .split_text("\n\n")
     .list()[3]
