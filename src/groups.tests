@@ -138,15 +138,8 @@ test "an item that can't bring anything to the export line adds no groups" (
   sample: Sample,
   added: Machine,
 ) {
-  // Junction 4 is left unused, so nothing leads to it or from it.
-  before = sample.machines().filter(machine => machine.from != 4 and machine.to != 4)
-  useless = each(
-    Machine { ..added, from: 4 },
-    Machine { ..added, to: 4 },
-    Machine { ..added, from: 1 },
-    Machine { ..added, to: 0 },
-  )
-  expect Groups.of(platform_of(before + [useless])).count()
+  (before, useless) = sample.with_useless(added)
+  expect Groups.of(platform_of(before + [each(useless)])).count()
     == Groups.of(platform_of(before)).count()
 }
 

@@ -29,3 +29,16 @@ pub fn Sample.machines(self) -> List<Machine> {
     }
   }
 }
+
+// A platform's machines, and four more, none of which could bring anything to its export line.
+pub fn Sample.with_useless(self, added: Machine) -> (List<Machine>, List<Machine>) {
+  // Junction 4 is left unused, so nothing leads to it or from it.
+  machines = @machines().filter(machine => machine.from != 4 and machine.to != 4)
+  useless: List<Machine> = [
+    Machine { ..added, from: 4 },
+    Machine { ..added, to: 4 },
+    Machine { ..added, from: 1 },
+    Machine { ..added, to: 0 },
+  ]
+  (machines, useless)
+}

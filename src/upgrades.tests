@@ -96,14 +96,7 @@ test "a new item that can't bring anything to the export line earns nothing" (
   sample: Sample,
   added: Machine,
 ) {
-  // Junction 4 is left unused, so nothing leads to it or from it.
-  before = sample.machines().filter(machine => machine.from != 4 and machine.to != 4)
-  useless = [
-    Machine { ..added, from: 4 },
-    Machine { ..added, to: 4 },
-    Machine { ..added, from: 1 },
-    Machine { ..added, to: 0 },
-  ]
+  (before, useless) = sample.with_useless(added)
   expect gains_from(before, useless.map(machine => before + [machine]))
     .all(gain => gain.sign() == 0)
 }

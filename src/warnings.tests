@@ -107,21 +107,6 @@ fn split_names(names: [Name], known: [Name]) -> List<List<Text>> {
     .map(alike => alike.map(name => name.text()))
 }
 
-test "each junction that capitals split gets one warning, where a spelling is first brought in" (
-  drawn: Names,
-  upgrades: NamesByUpgrade,
-) {
-  today = [Name { row: 0, column: 0 }, Name { row: 1, column: 0 }] + drawn
-  var lines = items_through(drawn, "item"), expected = split_names(today, known: [])
-  for at, added in upgrades {
-    lines += ["upgrade Plan {at}"] + items_through(added, "add")
-    expected += split_names(today + added, known: today).map(alike => ["Plan {at}"] + alike)
-  }
-
-  quoted = warnings_for(lines).map(quoted_in)
-  expect quoted.sorted() == expected.sorted()
-}
-
 fn quoted_in(warning: Text) -> List<Text> {
   parts = warning.split('"').list()
   List.filled_by(parts.size / 2, at => "{parts[2 * at + 1]}")
@@ -157,19 +142,28 @@ fn disputed(brought_in: [(Int, Name)]) -> List<Name> {
   })
 }
 
-test "a junction that two upgrades bring in with different capitals gets one more warning" (
+// Checks the warnings for a description that has these names today, and these in each upgrade.
+fn expect_clashes(lines: [Text], kind: Str, today: [Name], upgrades: [List<Name>]) {
+  var expected = split_names(today, known: []), brought_in = List<(Int, Name)>()
+  for at, names in upgrades {
+    expected += split_names(today + names, known: today).map(alike => ["U{at}"] + alike)
+    brought_in += names.filter(name => not today.has(name)).map(name => (at, name))
+  }
+
+  (alone, between) = (warnings_for(lines), budget_warnings_for(lines))
+  expect alone.map(quoted_in).sorted() == expected.sorted()
+  expect between.map(quoted_in).sorted() == split_names(disputed(brought_in), known: []).sorted()
+  expect (alone + between).all(warning => warning.contains(" are different {kind}, "))
+}
+
+test "split junctions get a warning where a spelling is brought in, and one more between upgrades" (
   drawn: Names,
   upgrades: NamesByUpgrade,
 ) {
-  today = [Name { row: 0, column: 0 }, Name { row: 1, column: 0 }] + drawn
-  var lines = items_through(drawn, "item"), brought_in = List<(Int, Name)>()
-  for at, added in upgrades {
-    lines += ["upgrade Plan {at}"] + items_through(added, "add")
-    brought_in += added.filter(name => not today.has(name)).map(name => (at, name))
-  }
-
-  quoted = budget_warnings_for(lines).map(quoted_in)
-  expect quoted.sorted() == split_names(disputed(brought_in), known: []).sorted()
+  var lines = items_through(drawn, "item")
+  for at, names in upgrades { lines += ["upgrade U{at}"] + items_through(names, "add") }
+  reservoir_and_export = [Name { row: 0, column: 0 }, Name { row: 1, column: 0 }]
+  expect_clashes(lines, "junctions", reservoir_and_export + drawn, upgrades)
 }
 
 fn without_repeats(names: [Name], known: [Name]) -> List<Name> {
@@ -186,21 +180,15 @@ test "items that differ only in capitals get the warnings that junctions would, 
   upgrades: NamesByUpgrade,
 ) {
   today = without_repeats(drawn, known: [])
-  var lines = items_named(today, "item"), expected = split_names(today, known: [])
+  var lines = items_named(today, "item")
   lines += ["item In: reservoir -> TRAIN A: 1", "item Out: TRAIN A -> export: 1"]
-  var brought_in = List<(Int, Name)>()
   for at, names in upgrades {
-    added = without_repeats(names, known: today)
-    lines += ["upgrade Plan {at}", "change Out: 2"] + items_named(added, "add")
+    lines += ["upgrade U{at}", "change Out: 2"]
+    lines += items_named(without_repeats(names, known: today), "add")
     lines += today.first_items(at).map(name => "change {name.text()}: 2")
-    expected += split_names(today + added, known: today).map(alike => ["Plan {at}"] + alike)
-    brought_in += added.map(name => (at, name))
   }
 
-  (alone, between) = (warnings_for(lines), budget_warnings_for(lines))
-  expect alone.map(quoted_in).sorted() == expected.sorted()
-  expect between.map(quoted_in).sorted() == split_names(disputed(brought_in), known: []).sorted()
-  expect (alone + between).all(warning => warning.contains(" are different items, "))
+  expect_clashes(lines, "items", today, upgrades)
 }
 
 test "even an alternative connects an item, and only one that's added and not backward is named" {
