@@ -60,24 +60,47 @@ fn bank_mates(platform: Platform) -> List<Size?> {
   banks.map(bank => banks.find(bank))
 }
 
-// Where a line is put can decide which junctions are merged, and so which items make a bank.
-fn expect_as_many_groups(one: Platform, other: Platform) {
+// For each production and set of bottlenecks, the total weight of the groups that have it.
+fn outcome_weights(platform: Platform) -> Map<(i128, List<Text>), Integer> {
+  var groups = Groups.of(platform), weights = Map<(i128, List<Text>), Integer>()
+  while groups.next() is some(group) {
+    var bottlenecks = List<Text>()
+    for at, item in platform.items {
+      if group.outcome.is_bottleneck[at] { bottlenecks.push(item.name) }
+    }
+
+    edit weight =
+      weights.get_or_insert((group.outcome.throughput, bottlenecks), Integer.from_int(0))
+    weight = weight.add(groups.weigh(group.block))
+  }
+
+  weights
+}
+
+fn expect_same_outcomes(one: Platform, other: Platform) {
+  expect outcome_weights(one) == outcome_weights(other)
+}
+
+// Where a line is put can decide which junctions are merged, and so which items make a bank. The
+// counts may then rightly differ, so the tests that call this also compare the outcomes.
+fn expect_same_count_if_banks_match(one: Platform, other: Platform) {
   if bank_mates(one) == bank_mates(other) {
     expect Groups.of(one).count() == Groups.of(other).count()
   }
 }
 
-test "a line that's too wide to hold anything back adds no groups, unless it divides a bank" (
+test "a line that's too wide to matter changes no outcome, and adds no groups unless banks change" (
   sample: Sample,
   placements: [Placement; 6],
 ) {
   plain = platform_of(sample.machines())
   links = plain.network.links
   piped = with_lines(plain, placements, item => links.find(links[item]) else panic("it's there"))
-  expect_as_many_groups(piped, plain)
+  expect_same_outcomes(piped, plain)
+  expect_same_count_if_banks_match(piped, plain)
 }
 
-test "an item's own line may take it out of its bank, and adds no groups beyond that" (
+test "an item's own line changes no outcome, and adds groups only by changing the banks" (
   sample: Sample,
   placements: [Placement; 6],
 ) {
@@ -88,10 +111,9 @@ test "an item's own line may take it out of its bank, and adds no groups beyond 
     if is_alone or placements[at] == :nowhere { Placement.nowhere } else { Placement.before }
   })
 
-  expect_as_many_groups(
-    with_lines(plain, placements, item => item),
-    with_lines(plain, just_apart, item => item),
-  )
+  piped = with_lines(plain, placements, item => item)
+  expect_same_outcomes(piped, plain)
+  expect_same_count_if_banks_match(piped, with_lines(plain, just_apart, item => item))
 }
 
 // A well with a junction of its own. Its line leads to a later well's junction, or to the far end.
