@@ -26,15 +26,15 @@ def case(name):
     return (cases / name).read_text()
 
 
-# The owner gave these two reports.
+# Budgets that allow 370 plans of twelve upgrades, and 6,399 of forty, get their whole reports.
 assert report(8000, case("twelve-upgrades.platform")) == case("twelve-upgrades.report")
 assert report(399, case("forty-upgrades.platform")) == case("forty-upgrades.report")
 
-# The owner gave this one too.
+# Once the booster is required, every plan has it and pays for it.
 booster = case("twelve-upgrades.platform").replace("New booster\n", "New booster\n  required\n")
 assert report(8000, booster) == case("required-booster.report")
 
-# And this one, in which each plan has its own wide flowlines.
+# Each plan has its own wide flowlines, and would be too slow if they weren't merged afresh.
 assert report(1000, case("satellite-flowlines.platform")) == case("satellite-flowlines.report")
 
 # Money for everything changes nothing about what less would buy.
