@@ -9,15 +9,17 @@ import ./rules { delivers, leads_over, surplus, width }
 import ./totals { can_make }
 import ./wide_lines { merged_network, stands_in_for }
 
+// Each of its networks is made from the one before, and they all have the same junctions.
 pub type Banks {
   // The platform as it was written, whose network has a link for each item.
   pub readonly platform: Platform,
-  // The network that flows are worked out on, which has a link for each bank.
+  // Each item's link once the two ends of each wide line are one junction. Bottlenecks are read
+  // from this.
+  pub readonly merged: Network,
+  // One link for each bank, in place of its items' equal links. Flows are worked out on this.
   pub readonly bank_network: Network,
   // For each item, the position of its bank.
   pub readonly bank_of: List<Size>,
-  // The proofs' step between those networks: a link for each item, with wide lines' ends merged.
-  pub readonly merged: ProofOnly<Network>,
 }
   claim stands_in_for(@merged, @platform)
   claim @bank_network.links_at.size == @merged.links_at.size
@@ -44,7 +46,7 @@ pub fn Banks.of(take platform: Platform) -> Banks {
     bank_of.push(positions[link])
   }
 
-  Banks { platform, bank_network, bank_of, merged: proof_only(merged) }
+  Banks { platform, merged, bank_network, bank_of }
 }
 
 // Those of these items that are in the bank. They may be just the platform's first few.

@@ -17,7 +17,7 @@ test "two items are in one bank just when they have the same link, once wide lin
   sample: Sample,
 ) {
   banks = Banks.of(platform_of(sample.machines()))
-  links = merged_network(banks.platform).links
+  links = banks.merged.links
   expect banks.bank_of.map(bank => banks.bank_network.links[bank]) == links
   expect banks.bank_network.links.size == Set.of(links).size
 }

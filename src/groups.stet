@@ -125,11 +125,8 @@ pub Groups is Iterator {
     }
 
     // Each item of a bank is on the cuts that the bank is on.
-    on_both_cuts = @banks.bank_of.map(bank => {
-      link = @banks.bank_network.links[bank]
-      crosses(link, cuts.first) and crosses(link, cuts.last)
-    })
-
+    on_both_cuts =
+      @banks.merged.links.map(link => crosses(link, cuts.first) and crosses(link, cuts.last))
     outcome = Outcome { throughput: current.flow.throughput, is_bottleneck: on_both_cuts }
     group = Group { block: current.block, outcome }
     prove every capacities: List<Rate> {

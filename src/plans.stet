@@ -8,7 +8,7 @@ import ./junctions { is_named }
 import ./platform { Addition, Item, Platform, Upgrade }
 
 // Whether they change the same item, or add items of the same name.
-pub fn are_alternatives(one: Upgrade, other: Upgrade) -> Bool {
+pub inline fn are_alternatives(one: Upgrade, other: Upgrade) -> Bool {
   claim result == share_an_item(one, other)
 
   other.changes.any((name, _) => one.changes.has(name))
