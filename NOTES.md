@@ -68,6 +68,7 @@
   rank, and stay in the order that they were written.
 - A `change` line makes its upgrade an alternative to others that change that item, even if it gives
   the capacities that the item already has.
+- The table of what's in the plan is left out if the plan is empty.
 - The first row of what less money would buy is the best plan that costs just what the required
   upgrades do, or 0 if there are none, so it may have free upgrades too. A double quote inside an
   upgrade's name is shown there as it is.
