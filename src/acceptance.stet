@@ -16,9 +16,7 @@ pub fn accept(described: Description, amount: Amount?) -> Budget? fails Refusal 
 
   // These checks share a loop so that the first upgrade to fail either is the one that's named.
   var costs = List<Amount>()
-  for at, upgrade in described.upgrades {
-    invariant amount is none or are_costs_of(described.upgrades[..at], costs)
-
+  for upgrade in described.upgrades {
     if upgrade.additions.is_empty() and upgrade.changes.is_empty() {
       fail lacking(upgrade, "add or change lines")
     }

@@ -86,17 +86,10 @@ pub fn platform_after(described: Description, chosen: [Size]) -> Platform {
   var platform = today, junctions = copy described.junctions
   for done, position in chosen {
     invariant has_changes(platform, described, chosen[..done])
-    invariant has_additions(
-      platform,
-      described,
-      additions_of(described, chosen[..done]),
-      junctions.names.keys(),
-    )
 
     spec before = platform
     upgrade = described.upgrades[position]
     for at, item in today.items {
-      invariant platform.network == before.network and platform.items.size == before.items.size
       invariant every other, now in platform.items {
         if other < at and upgrade.changes.get(today.items[other].name) is some(states) {
           now.states == states
@@ -110,7 +103,6 @@ pub fn platform_after(described: Description, chosen: [Size]) -> Platform {
 
     spec lines = upgrade.additions.entry_list()
     for name, addition in upgrade.additions {
-      invariant has_changes(platform, described, chosen[..done + 1])
       invariant has_additions(
         platform,
         described,
