@@ -78,7 +78,7 @@ counts when it gets to `export`. You name the other junctions as you like.
 
 | Line | Meaning |
 |-|-|
-| `item NAME: FROM -> TO: CAPACITIES` | Today's platform has this item. Items come before upgrades. |
+| `item NAME: FROM -> TO: CAPACITIES` | The platform has this item. Items come before upgrades. |
 | `upgrade NAME` | This starts a proposal, which has one or more `add` or `change` lines. |
 | `add NAME: FROM -> TO: CAPACITIES` | The proposal adds this item. |
 | `change NAME: CAPACITIES` | The proposal gives one of today's items these capacities instead. |
@@ -186,6 +186,7 @@ that cross it forward. These things are proved of the items as they were read:
 those of a model that tries every combination and every plan. These things are only tested:
 
 - Reading the description is only tested, and so is passing what was read to the proved functions.
+- It's only tested that a plan gives the same platform as one upgrade with all of its lines.
 - Printing the report is only tested. That includes rounding, the counts of combinations and groups,
   and subtracting today's average to give a plan's gain.
 - The warnings, the reasons for a refusal and the exit codes are only tested. So is the rule that a
